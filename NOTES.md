@@ -1,0 +1,21 @@
+# Notes
+
+## Open questions
+- **What about a test that was deleted?** A run only lists the tests that finished, so a deleted
+  test looks just like a skipped one. Its snapshots get a fifth mark, *unchecked*, and are kept. A
+  caller who knows that the test is gone lists it as finished, which makes them obsolete.
+- **Does a snapshot that's new on one platform become the default for the others?** No, since that
+  would change what they expect. Each platform expects only what was approved for it by name.
+- **What is "changed in the same way"?** Two changes are alike if they're made of the same set of
+  replacements, wherever and however often each is made. Asking for equal diffs would leave three
+  hundred outputs with one formatting change in three hundred groups.
+
+## Rules that must always hold
+1. An approved snapshot changes only when I accept a change to it, and then to the text I reviewed.
+2. A snapshot is never called obsolete if its test was skipped or stopped early.
+3. Accepting a change for one platform leaves every other platform's expected text exactly as it was.
+4. An output is called matching only if it's exactly the approved text, and every output that
+   isn't is put before me in a group.
+5. No difference hides in a group: each of its snapshots differs only by what the group lists.
+6. Accepting from an old review never overwrites something that was approved since.
+7. A ledger that I save reads back with every text exactly as it was.
