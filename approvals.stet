@@ -5,9 +5,16 @@
 pub module
 
 import ./core/ledger
+import ./core/review
 
 pub type SnapshotId = ledger.SnapshotId
 pub type Snapshot = ledger.Snapshot
 pub type Variant = ledger.Variant
 pub type Ledger = ledger.Ledger
 pub type ConflictingSnapshots = ledger.ConflictingSnapshots
+
+pub type Output = review.Output
+pub type Run = review.Run
+pub type Status = review.Status
+pub type Review = review.Review
+pub type ConflictingOutputs = review.ConflictingOutputs

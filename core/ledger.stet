@@ -48,7 +48,7 @@ pub fn Ledger.of(snapshots: [Snapshot]) -> Ledger fails ConflictingSnapshots {
 }
 
 // Returns the text that's approved for a platform, if there is one.
-pub fn Ledger.expected(self, id: SnapshotId, platform: Str) -> read Text? {
+pub fn Ledger.expected(self, id: SnapshotId, platform: Str) -> Str? {
   (try @texts.get(id)).get(platform)
 }
 
