@@ -1,0 +1,79 @@
+fn replacing(removed: Str, added: Str) -> Replacement { Replacement { removed, added } }
+
+expect between("same\n", "same\n").is_empty()
+expect between("", "text") == [replacing("", "text")]
+expect between("text", "text\n") == [replacing("", "\n")]
+expect between("a\nb\n", "a\nnew\nb\n") == [replacing("", "new\n")]
+expect between("a\nb\n", "a\r\nb\r\n") == [replacing("\n", "\r\n")]
+expect between("total 100", "total 101") == [replacing("100", "101")]
+
+test "a replacement is listed once, wherever and however often it's made" {
+  quotes: List<Replacement> = [replacing(`"`, "'")]
+  expect between(`say "hi"`, "say 'hi'") == quotes
+  expect between("a: \"x\", b: \"y\"\nc\nd: \"z\"\n", "a: 'x', b: 'y'\nc\nd: 'z'\n") == quotes
+}
+
+test "a change of indentation is only that" {
+  before = "a \{\n  b \{\n    c \{\n      d\n    }\n  }\n}\n"
+  expect between(before, before.replace("  ", "    ")).all(replacement => {
+    replacement.removed.is_empty() and replacement.added.is_blank()
+  })
+}
+
+test "a long text with a change on every line has one replacement" {
+  before = List.filled_by(3000, n => "row: {n % 7}, {n % 3}\n").join("")
+  expect between(before, before.replace(":", " =")) == [replacing(":", " =")]
+}
+
+// Whether `before` can be made into `after` by keeping bytes and making the listed replacements.
+// It tries every way, and knows nothing of lines or words.
+fn is_explained(before: [u8], after: [u8], allowed: [Replacement]) -> Bool {
+  var reached = Set.of([(0, 0)]), next = 0
+  while next < reached.size {
+    (i, j) = reached.key_at(next)
+    next += 1
+    if i < before.size and j < after.size and before[i] == after[j] { reached.add((i + 1, j + 1)) }
+    for replacement in allowed {
+      if before[i..].starts_with(replacement.removed)
+          and after[j..].starts_with(replacement.added) {
+        reached.add((i + replacement.removed.size, j + replacement.added.size))
+      }
+    }
+  }
+
+  reached.has((before.size, after.size))
+}
+
+expect not is_explained("a: 1", "a = 2", [replacing(":", " =")])
+
+fn expect_nothing_hidden(before: Str, after: Str) {
+  found = between(before, after)
+  expect found.is_empty() == (before == after)
+  expect is_explained(before, after, found)
+}
+
+test "no difference between two texts is left out" (before: Text, after: Text) {
+  expect_nothing_hidden(before, after)
+}
+
+// With so few pieces, two texts usually have lines and words in common.
+table Piece | text: Str {
+  word      | "a"
+  other     | "é"
+  accent    | "\u{301}"
+  mark      | ":"
+  space     | " "
+  line_feed | "\n"
+  crlf      | "\r\n"
+}
+
+test "no difference between two similar texts is left out" (
+  pieces: List<(Piece, Piece?)>,
+  tail: List<Piece>,
+) {
+  before = pieces.map(((piece, _)) => piece.text).join("")
+  after = pieces.map(((piece, swapped)) => (swapped else piece).text).join("")
+  longer = after + tail.map(piece => piece.text).join("")
+  expect_nothing_hidden(before, longer)
+  expect_nothing_hidden(longer, before)
+}
