@@ -4,7 +4,9 @@
 
 pub module
 
+import ./core/groups
 import ./core/ledger
+import ./core/replacements
 import ./core/review
 
 pub type SnapshotId = ledger.SnapshotId
@@ -18,3 +20,8 @@ pub type Run = review.Run
 pub type Status = review.Status
 pub type Review = review.Review
 pub type ConflictingOutputs = review.ConflictingOutputs
+
+pub type Group = groups.Group
+pub type Pattern = groups.Pattern
+pub type Change = groups.Change
+pub type Replacement = replacements.Replacement

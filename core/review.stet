@@ -1,5 +1,6 @@
 // Compares one run of the tests with the ledger.
 
+import ./groups { Change, Group }
 import ./ledger { Ledger, SnapshotId }
 
 // A text that a test produced.
@@ -11,7 +12,13 @@ pub data Output { id: SnapshotId, text: Text }
 pub data Run { platform: Text, outputs: List<Output>, finished: List<Text> }
 
 // A snapshot with no output is `:obsolete` if its test finished, and `:unchecked` if it didn't.
-pub type Status = matching | new | changed | obsolete | unchecked
+pub table Status | needs_review: Bool {
+  matching       | false
+  new            | true
+  changed        | true
+  obsolete       | true
+  unchecked      | false
+}
 
 // A run gave two different texts for one snapshot, so there's no telling which to review.
 pub data ConflictingOutputs { id: SnapshotId }
@@ -24,21 +31,24 @@ pub type Review {
   pub readonly platform: Text,
   // Every snapshot that the run produced or the platform expects, in order.
   pub readonly statuses: Map<SnapshotId, Status>,
+  // Every snapshot that's new, changed or obsolete is in one of these. The largest comes first.
+  pub readonly groups: List<Group>,
 }
 
 pub fn Review.of(ledger: Ledger, run: Run) -> Review fails ConflictingOutputs {
   outputs = outputs_by_id(run.outputs)
   finished = Set.of(run.finished)
 
-  var statuses = Map<SnapshotId, Status>()
+  var statuses = Map<SnapshotId, Status>(), changes = Map<SnapshotId, Change>()
   for id in Set.of(ledger.ids() + outputs.keys()).into_list().sorted() {
-    approved = ledger.expected(id, run.platform)
-    if status_of(approved, outputs.get(id), finished.has(id.test)) is some(status) {
-      statuses[id] = status
-    }
+    before = ledger.expected(id, run.platform)
+    after = outputs.get(id)
+    status = status_of(before, after, finished.has(id.test)) else continue
+    statuses[id] = status
+    if status.needs_review { changes[id] = Change { before, after } }
   }
 
-  Review { platform: run.platform, statuses }
+  Review { platform: run.platform, statuses, groups: groups.gather(run.platform, changes) }
 }
 
 // Lists the snapshots that have a status, in order.
@@ -47,9 +57,7 @@ pub fn Review.marked(self, status: Status) -> List<SnapshotId> {
 }
 
 // Whether nothing is new, changed or obsolete. Some snapshots may still be unchecked.
-pub fn Review.is_clean(self) -> Bool {
-  @statuses.all((_, status) => status is :matching | :unchecked)
-}
+pub fn Review.is_clean(self) -> Bool { @groups.is_empty() }
 
 // An output may be repeated with the same text, as it is when a test is retried.
 fn outputs_by_id(outputs: [Output]) -> Map<SnapshotId, Text> {

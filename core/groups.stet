@@ -1,0 +1,37 @@
+// Gathers the changes that are alike, so that they can be reviewed and accepted together.
+
+import ./ledger { SnapshotId }
+import ./replacements { Replacement }
+
+// What accepting would do to one snapshot. `before` is none if it's new, and `after` is none if
+// it's obsolete.
+pub data Change { before: Text?, after: Text? }
+
+// What a group's changes have in common.
+pub type Pattern =
+  | changed(List<Replacement>)  // Each makes all of these replacements, and no others.
+  | new(Text)                   // Each is new, and has this text.
+  | obsolete
+
+// Callers can't build or alter a group, so all that they can accept is what a review found.
+pub type Group {
+  pub readonly platform: Text,
+  pub readonly pattern: Pattern,
+  pub readonly changes: Map<SnapshotId, Change>,
+}
+
+// Returns the largest group first. Ties, and each group's changes, keep the order of `changes`.
+internal fn gather(platform: Str, changes: Map<SnapshotId, Change>) -> List<Group> {
+  var alike = Map<Pattern, Map<SnapshotId, Change>>()
+  for id, change in changes { alike.get_or_insert(pattern_of(change), Map())[id] = change }
+
+  var groups = alike.map((pattern, members) => Group { platform, pattern, changes: members })
+  groups.sort_by(group => -group.changes.size)
+  groups
+}
+
+fn pattern_of(change: Change) -> Pattern {
+  after = change.after else return :obsolete
+  before = change.before else return :new(after)
+  :changed(replacements.between(before, after))
+}

@@ -1,0 +1,55 @@
+import approvals { Change, Ledger, Replacement, Review, Run }
+import ./helpers { approved, id, output, review_of, run_on, tests_by_group }
+
+test "one formatting change to three hundred different outputs is one group" {
+  texts =
+    List.filled_by(300, n => List.filled_by(n % 9 + 1, row => "key{row}: {n * row}\n").join(""))
+  ledger = Ledger.of(List.filled_by(300, n => approved("t{n}", "linux", texts[n])))
+  outputs = List.filled_by(300, n => output("t{n}", texts[n].replace(":", " =")))
+
+  [group] = Review.of(ledger, run_on("linux", outputs)).groups else panic("expected one group")
+  expect group.changes.size == 300
+  expect group.pattern == :changed([Replacement { removed: ":", added: " =" }])
+  expect group.changes[id("t0")] == Change { before: "key0: 0\n", after: "key0 = 0\n" }
+}
+
+test "an output with one more difference is kept out of the group" {
+  review = review_of([
+    ("a", "sum: 5", "sum = 6"),
+    ("b", "x: 1", "x = 1"),
+    ("c", "y: 2\nz: 3", "y = 2\nz = 3"),
+    ("d", "same", "same"),
+  ])
+
+  expect tests_by_group(review) == [["b", "c"], ["a"]]
+}
+
+test "a change and its opposite are not alike" {
+  expect tests_by_group(review_of([("b", "on", "off"), ("a", "off", "on")])) == [["a"], ["b"]]
+}
+
+test "new snapshots are alike only if their texts are equal" {
+  run = run_on("linux", [output("a", "ok"), output("b", "fine"), output("c", "ok")])
+  review = Review.of(Ledger.new(), run)
+  expect tests_by_group(review) == [["a", "c"], ["b"]]
+  expect review.groups[0].pattern == :new("ok")
+}
+
+test "obsolete snapshots are one group, without the unchecked or the emptied ones" {
+  ledger = Ledger.of(["a", "b", "c", "d"].map(name => approved(name, "linux", name)))
+  run = Run { platform: "linux", outputs: [output("d", "")], finished: ["a", "c", "d"] }
+  review = Review.of(ledger, run)
+  expect tests_by_group(review) == [["a", "c"], ["d"]]
+  expect review.groups[0].pattern == :obsolete
+}
+
+test "the order in which the tests ran makes no difference" {
+  tests: List<(Str, Str, Str)> = [
+    ("a", "1", "2"),
+    ("b", "3", "4"),
+    ("c", "1", "2"),
+    ("d", "5", "6"),
+  ]
+  expect tests_by_group(review_of(tests)) == [["a", "c"], ["b"], ["d"]]
+  expect tests_by_group(review_of(tests.reversed())) == [["a", "c"], ["b"], ["d"]]
+}
