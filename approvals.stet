@@ -14,6 +14,7 @@ pub type Snapshot = ledger.Snapshot
 pub type Variant = ledger.Variant
 pub type Ledger = ledger.Ledger
 pub type ConflictingSnapshots = ledger.ConflictingSnapshots
+pub type StaleReview = ledger.StaleReview
 
 pub type Output = review.Output
 pub type Run = review.Run

@@ -1,5 +1,7 @@
 // The approved texts. Only this module can change one.
 
+import ./groups { Group }
+
 // A test may have several snapshots, which it tells apart by name.
 pub data SnapshotId { test: Text, name: Text = "" }
 
@@ -69,6 +71,39 @@ pub fn Ledger.variants(self, id: SnapshotId) -> List<Variant> {
   platforms_by_text.map((text, platforms) => Variant { platforms, text })
 }
 
+// A snapshot in the group has been given another text, or removed, since the review.
+pub data StaleReview { id: SnapshotId, platform: Text }
+
+pub StaleReview is Shown {
+  fn text(self) -> Text { "{@id} has changed for {@platform} since it was reviewed" }
+}
+
+// Returns the ledger with all of a group's changes made, for the platform that was reviewed. A
+// change that has already been made is no obstacle, so a group can be accepted twice.
+pub fn Ledger.accept(take self, group: Group) -> Ledger fails StaleReview {
+  for id, change in group.changes {
+    current = @expected(id, group.platform)
+    if current != change.before and current != change.after {
+      fail StaleReview { id, platform: group.platform }
+    }
+  }
+
+  for id, change in group.changes {
+    match change.after {
+      some(text) => @set(id, group.platform, text)
+      none => @remove(id, group.platform)
+    }
+  }
+
+  self
+}
+
 fn Ledger.set(edit self, id: SnapshotId, platform: Str, text: Str) {
   @texts.get_or_insert(id, Map())[platform] = text
+}
+
+fn Ledger.remove(edit self, id: SnapshotId, platform: Str) {
+  edit texts = @texts.get(id) else return
+  texts.swap_remove(platform)
+  if texts.is_empty() { @texts.swap_remove(id) }
 }

@@ -1,4 +1,4 @@
-import approvals { Ledger, Output, Review, Run, Snapshot, SnapshotId }
+import approvals { Group, Ledger, Output, Review, Run, Snapshot, SnapshotId }
 
 pub fn id(test: Str, name: Str = "") -> SnapshotId { SnapshotId { test, name } }
 
@@ -21,4 +21,9 @@ pub fn review_of(tests: [(Str, Str, Str)]) -> Review {
 
 pub fn tests_by_group(review: Review) -> List<List<Text>> {
   review.groups.map(group => group.changes.map((member, _) => member.test))
+}
+
+pub fn only_group(ledger: Ledger, run: Run) -> Group {
+  [group] = Review.of(ledger, run).groups else panic("expected one group")
+  group
 }
