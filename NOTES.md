@@ -17,5 +17,5 @@
 4. An output is called matching only if it's exactly the approved text, and every output that
    isn't is put before me in a group.
 5. No difference hides in a group: each of its snapshots differs only by what the group lists.
-6. Accepting from an old review never overwrites something that was approved since.
+6. Accepting from an old review never overwrites a text other than the one that I reviewed.
 7. A ledger that I save reads back with every text exactly as it was.

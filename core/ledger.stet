@@ -1,6 +1,6 @@
 // The approved texts. Only this module can change one.
 
-import ./groups { Group }
+import ./groups { Change, Group }
 
 // A test may have several snapshots, which it tells apart by name.
 pub data SnapshotId { test: Text, name: Text = "" }
@@ -80,7 +80,11 @@ pub StaleReview is Shown {
 
 // Returns the ledger with all of a group's changes made, for the platform that was reviewed. A
 // change that has already been made is no obstacle, so a group can be accepted twice.
-pub fn Ledger.accept(take self, group: Group) -> Ledger fails StaleReview {
+//
+// A platform in `also_for` gets a new text too, wherever it expected what the reviewed one did.
+// Where it differed, it keeps its variant. It never loses a snapshot, since only a run on that
+// platform can show that one is obsolete there.
+pub fn Ledger.accept(take self, group: Group, also_for: [Text] = []) -> Ledger fails StaleReview {
   for id, change in group.changes {
     current = @expected(id, group.platform)
     if current != change.before and current != change.after {
@@ -88,14 +92,17 @@ pub fn Ledger.accept(take self, group: Group) -> Ledger fails StaleReview {
     }
   }
 
-  for id, change in group.changes {
-    match change.after {
-      some(text) => @set(id, group.platform, text)
-      none => @remove(id, group.platform)
-    }
+  for id, change in group.changes { @apply(id, change, group.platform, also_for) }
+  self
+}
+
+fn Ledger.apply(edit self, id: SnapshotId, change: Change, platform: Str, also_for: [Text]) {
+  text = change.after else return @remove(id, platform)
+  for other in also_for {
+    if @expected(id, other) == change.before { @set(id, other, text) }
   }
 
-  self
+  @set(id, platform, text)
 }
 
 fn Ledger.set(edit self, id: SnapshotId, platform: Str, text: Str) {

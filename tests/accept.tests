@@ -62,3 +62,36 @@ test "reviews of two platforms can be accepted in either order, or twice" {
   expect ledger.accept(linux).accept(mac) == both
   expect ledger.accept(mac).accept(linux).accept(mac) == both
 }
+
+test "the platforms that are named follow a change, unless they have a variant" {
+  ledger = Ledger.of([
+    approved("a", "linux", "a/b"),
+    approved("a", "mac", "a/b"),
+    approved("a", "bsd", "a/b"),
+    approved("a", "windows", `a\b`),
+  ])
+
+  group = only_group(ledger, run_on("linux", [output("a", "./a/b")]))
+  expect ledger.accept(group, also_for: ["linux", "mac", "windows", "wasm"]) == Ledger.of([
+    approved("a", "linux", "./a/b"),
+    approved("a", "mac", "./a/b"),
+    approved("a", "bsd", "a/b"),
+    approved("a", "windows", `a\b`),
+  ])
+}
+
+test "a new snapshot goes to the named platforms that have none" {
+  ledger = Ledger.of([approved("a", "windows", "theirs")])
+  group = only_group(ledger, run_on("linux", [output("a", "ours")]))
+  expect ledger.accept(group, also_for: ["mac", "windows"]) == Ledger.of([
+    approved("a", "linux", "ours"),
+    approved("a", "mac", "ours"),
+    approved("a", "windows", "theirs"),
+  ])
+}
+
+test "a removal doesn't spread to a platform where the test may not have run" {
+  ledger = Ledger.of([approved("a", "linux", "text"), approved("a", "mac", "text")])
+  group = only_group(ledger, Run { platform: "linux", outputs: [], finished: ["a"] })
+  expect ledger.accept(group, also_for: ["mac"]) == Ledger.of([approved("a", "mac", "text")])
+}
