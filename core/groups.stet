@@ -13,11 +13,21 @@ pub type Pattern =
   | new(Text)                   // Each is new, and has this text.
   | obsolete
 
-// Callers can't build or alter a group, so all that they can accept is what a review found.
+// Callers can't build a group or add to one, so all that they can accept is what a review found.
 pub type Group {
   pub readonly platform: Text,
   pub readonly pattern: Pattern,
   pub readonly changes: Map<SnapshotId, Change>,
+}
+
+// Leaves some snapshots out, so that the rest can be accepted without them.
+pub fn Group.without(self, ids: [SnapshotId]) -> Group {
+  left_out = Set.of(ids)
+  Group {
+    platform: @platform,
+    pattern: @pattern,
+    changes: @changes.filter((id, _) => not left_out.has(id)),
+  }
 }
 
 // Returns the largest group first. Ties, and each group's changes, keep the order of `changes`.

@@ -95,3 +95,12 @@ test "a removal doesn't spread to a platform where the test may not have run" {
   group = only_group(ledger, Run { platform: "linux", outputs: [], finished: ["a"] })
   expect ledger.accept(group, also_for: ["mac"]) == Ledger.of([approved("a", "mac", "text")])
 }
+
+test "a snapshot that's left out of a group stays as it was" {
+  ledger = Ledger.of([approved("count", "linux", "1 item"), approved("version", "linux", "v 1")])
+  group = only_group(ledger, run_on("linux", [output("count", "2 item"), output("version", "v 2")]))
+  expect ledger.accept(group.without([id("count"), id("unknown")]))
+    == Ledger.of([approved("count", "linux", "1 item"), approved("version", "linux", "v 2")])
+
+  expect ledger.accept(group.without(group.changes.keys())) == ledger
+}
