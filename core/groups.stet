@@ -1,6 +1,6 @@
 // Gathers the changes that are alike, so that they can be reviewed and accepted together.
 
-import ./ledger { SnapshotId }
+import ./ledger { Ledger, SnapshotId, Variant }
 import ./replacements { Replacement }
 
 // What accepting would do to one snapshot. `before` is none if it's new, and `after` is none if
@@ -10,7 +10,9 @@ pub data Change { before: Text?, after: Text? }
 // What a group's changes have in common.
 pub type Pattern =
   | changed(List<Replacement>)  // Each makes all of these replacements, and no others.
-  | new(Text)                   // Each is new, and has this text.
+  | new(Text)                   // Each is new on every platform, and has this text.
+  // Each is new on this platform, and is that other platform's text with these replacements.
+  | ported(from: Text, replacements: List<Replacement>)
   | obsolete
 
 // Callers can't build a group or add to one, so all that they can accept is what a review found.
@@ -31,17 +33,28 @@ pub fn Group.without(self, ids: [SnapshotId]) -> Group {
 }
 
 // Returns the largest group first. Ties, and each group's changes, keep the order of `changes`.
-internal fn gather(platform: Str, changes: Map<SnapshotId, Change>) -> List<Group> {
+internal fn gather(ledger: Ledger, platform: Str, changes: Map<SnapshotId, Change>) -> List<Group> {
   var alike = Map<Pattern, Map<SnapshotId, Change>>()
-  for id, change in changes { alike.get_or_insert(pattern_of(change), Map())[id] = change }
+  for id, change in changes {
+    alike.get_or_insert(pattern_of(ledger, id, change), Map())[id] = change
+  }
 
   var groups = alike.map((pattern, members) => Group { platform, pattern, changes: members })
   groups.sort_by(group => -group.changes.size)
   groups
 }
 
-fn pattern_of(change: Change) -> Pattern {
+fn pattern_of(ledger: Ledger, id: SnapshotId, change: Change) -> Pattern {
   after = change.after else return :obsolete
-  before = change.before else return :new(after)
+  before = change.before else return pattern_of_new(ledger.variants(id), after)
   :changed(replacements.between(before, after))
+}
+
+// Comparing with another platform's text keeps the first run on a platform from making a group for
+// every snapshot.
+fn pattern_of_new(variants: [Variant], text: Str) -> Pattern {
+  model = variants.first_where(variant => variant.text == text)
+    else variants.first()
+    else return :new(text)
+  :ported(from: model.platforms[0], replacements: replacements.between(model.text, text))
 }

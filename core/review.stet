@@ -48,7 +48,7 @@ pub fn Review.of(ledger: Ledger, run: Run) -> Review fails ConflictingOutputs {
     if status.needs_review { changes[id] = Change { before, after } }
   }
 
-  Review { platform: run.platform, statuses, groups: groups.gather(run.platform, changes) }
+  Review { platform: run.platform, statuses, groups: groups.gather(ledger, run.platform, changes) }
 }
 
 // Lists the snapshots that have a status, in order.

@@ -53,3 +53,30 @@ test "the order in which the tests ran makes no difference" {
   expect tests_by_group(review_of(tests)) == [["a", "c"], ["b"], ["d"]]
   expect tests_by_group(review_of(tests.reversed())) == [["a", "c"], ["b"], ["d"]]
 }
+
+test "the first run on a platform is grouped by how it differs from another platform" {
+  ledger = Ledger.of([
+    approved("a", "linux", "src/a"),
+    approved("b", "linux", "doc/en/b"),
+    approved("c", "linux", "plain"),
+    approved("d", "linux", "simple"),
+    approved("e", "linux", "Linux"),
+    approved("e", "mac", "Other"),
+  ])
+
+  review = Review.of(ledger, run_on("windows", [
+    output("a", `src\a`),
+    output("b", `doc\en\b`),
+    output("c", "plain"),
+    output("d", "simple"),
+    output("e", "Other"),
+  ]))
+
+  expect review.marked(:new).size == 5
+  expect tests_by_group(review) == [["a", "b"], ["c", "d"], ["e"]]
+  expect review.groups.map(group => group.pattern) == [
+    :ported(from: "linux", replacements: [Replacement { removed: "/", added: `\` }]),
+    :ported(from: "linux", replacements: []),
+    :ported(from: "mac", replacements: []),
+  ]
+}
