@@ -1,6 +1,8 @@
 // The approved texts. Only this module can change one.
 
+import json
 import ./groups { Change, Group }
+import ./saved
 
 // A test may have several snapshots, which it tells apart by name.
 pub data SnapshotId { test: Text, name: Text = "" }
@@ -48,6 +50,14 @@ pub fn Ledger.of(snapshots: [Snapshot]) -> Ledger fails ConflictingSnapshots {
 
   ledger
 }
+
+// Reads what `to_json` wrote.
+pub fn Ledger.from_json(source: [u8]) -> Ledger fails json.Error | ConflictingSnapshots {
+  saved.decode(source)
+}
+
+// Equal ledgers give equal text, whatever order their snapshots were accepted in.
+pub fn Ledger.to_json(self) -> Text { saved.encode(self) }
 
 // Returns the text that's approved for a platform, if there is one.
 pub fn Ledger.expected(self, id: SnapshotId, platform: Str) -> Str? {

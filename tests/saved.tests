@@ -1,0 +1,98 @@
+import approvals { ConflictingSnapshots, Ledger, Snapshot, SnapshotId }
+import json
+import ./helpers { approved }
+
+const file = """
+  \{
+    "version": 1,
+    "snapshots": [
+      \{
+        "test": "path",
+        "name": "",
+        "variants": [
+          \{
+            "platforms": [
+              "linux",
+              "mac"
+            ],
+            "lines": [
+              "a/b",
+              ""
+            ]
+          },
+          \{
+            "platforms": [
+              "windows"
+            ],
+            "lines": [
+              "a/b\\r",
+              ""
+            ]
+          }
+        ]
+      }
+    ]
+  }
+
+  """
+
+test "the file has each variant once, line by line" {
+  ledger = Ledger.of([
+    approved("path", "windows", "a/b\r\n"),
+    approved("path", "mac", "a/b\n"),
+    approved("path", "linux", "a/b\n"),
+  ])
+
+  expect ledger.to_json() == file
+  expect Ledger.from_json(file) == ledger
+}
+
+test "a checkout that changes the file's line endings changes no snapshot" {
+  expect Ledger.from_json(file.replace("\n", "\r\n")) == Ledger.from_json(file)
+}
+
+test "awkward texts read back" {
+  text = each("", "\n", "\n\n", "\r", "a\r\nb", " a ", "\u{0}\u{1b}", "\u{feff}a", "\u{2028}", `"\`)
+  ledger = Ledger.of([approved(text, text, text)])
+  expect Ledger.from_json(ledger.to_json()) == ledger
+}
+
+test "any ledger reads back, and its file doesn't depend on order" (
+  entries: List<(SnapshotId, List<(Text, Text)>)>,
+) {
+  var snapshots = List<Snapshot>()
+  for id, texts in Map.of_pairs(entries) {
+    for platform, text in Map.of_pairs(texts) { snapshots.push(Snapshot { id, platform, text }) }
+  }
+
+  written = Ledger.of(snapshots).to_json()
+  expect written == Ledger.of(snapshots.reversed()).to_json()
+
+  read_back = Ledger.from_json(written)
+  expect read_back == Ledger.of(snapshots)
+  expect snapshots.all(
+    snapshot => read_back.expected(snapshot.id, snapshot.platform) == snapshot.text
+  )
+}
+
+test "a file that's cut short is never read as a smaller ledger" {
+  for size in 0..file.size - 1 {
+    expect Ledger.from_json(file[..size]) fails json.Error { .. }
+  }
+}
+
+test "a later version, or a field that would be lost, is refused" {
+  expect Ledger.from_json(file.replace(`"version": 1`, `"version": 2`)) fails json.Error {
+    path: "version",
+    ..,
+  }
+
+  expect Ledger.from_json(file.replace(`"name"`, `"note": "", "name"`)) fails json.Error { .. }
+}
+
+test "a bad merge that gives a platform two texts is refused" {
+  expect Ledger.from_json(file.replace("windows", "mac")) fails ConflictingSnapshots {
+    platform: "mac",
+    ..,
+  }
+}
