@@ -2,6 +2,7 @@
 
 import ./ledger { Ledger, SnapshotId, Variant }
 import ./replacements { Replacement }
+import ./report
 
 // What accepting would do to one snapshot. `before` is none if it's new, and `after` is none if
 // it's obsolete.
@@ -21,6 +22,9 @@ pub type Group {
   pub readonly pattern: Pattern,
   pub readonly changes: Map<SnapshotId, Change>,
 }
+
+// Says what the changes have in common, shows one of them, and names them all.
+pub fn Group.report(self) -> Text { report.describe(self) }
 
 // Leaves some snapshots out, so that the rest can be accepted without them.
 pub fn Group.without(self, ids: [SnapshotId]) -> Group {

@@ -2,6 +2,7 @@
 
 import ./groups { Change, Group }
 import ./ledger { Ledger, SnapshotId }
+import ./report
 
 // A text that a test produced.
 pub data Output { id: SnapshotId, text: Text }
@@ -58,6 +59,9 @@ pub fn Review.marked(self, status: Status) -> List<SnapshotId> {
 
 // Whether nothing is new, changed or obsolete. Some snapshots may still be unchecked.
 pub fn Review.is_clean(self) -> Bool { @groups.is_empty() }
+
+// One line that counts the snapshots of each status.
+pub fn Review.summary(self) -> Text { report.summary(self) }
 
 // An output may be repeated with the same text, as it is when a test is retried.
 fn outputs_by_id(outputs: [Output]) -> Map<SnapshotId, Text> {
