@@ -1,0 +1,59 @@
+// Runs the package on a suite far larger than three hundred snapshots, and prints how long it took.
+import approvals { Ledger, Output, Review, Run, Snapshot, SnapshotId }
+
+const suite_size = 10_000
+const platforms: List<Text> = ["linux", "mac", "windows"]
+
+fn page(seed: Int, rows: Int) -> Text {
+  List.filled_by(rows, row => "  field_{row}: \"value {seed * 31 + row}\",\n").join("")
+}
+
+fn id_of(number: Int) -> SnapshotId { SnapshotId { test: "test {number}" } }
+
+fn ledger_of(texts: [Text]) -> Ledger {
+  var snapshots = List<Snapshot>()
+  for number, text in texts {
+    for platform in platforms {
+      snapshots.push(Snapshot { id: id_of(number), platform, text })
+    }
+  }
+
+  Ledger.of(snapshots)
+}
+
+// Reviews a change to every text, accepts all of it, and saves and reads the ledger.
+fn try_change(title: Str, texts: [Text], group_count: Int, change: fn(Str) -> Text) {
+  var ledger = ledger_of(texts)
+  outputs = List.filled_by(texts.size, at => Output { id: id_of(at), text: change(texts[at]) })
+  run = Run { platform: "linux", outputs, finished: [] }
+
+  started = Clock.monotonic()
+  review = Review.of(ledger, run)
+  reviewed = Clock.monotonic()
+  for group in review.groups { ledger = ledger.accept(group, also_for: ["mac"]) }
+  accepted = Clock.monotonic()
+  read_back = Ledger.from_json(ledger.to_json())
+  saved = Clock.monotonic()
+
+  Console.print(
+    "{title}: review {reviewed - started}, accept {accepted - reviewed}, save and read {saved - accepted}"
+  )
+
+  if review.groups.size != group_count { panic("there are {review.groups.size} groups") }
+  if not Review.of(read_back, run).is_clean() { panic("a change wasn't accepted") }
+  for number, text in texts {
+    if read_back.expected(id_of(number), "windows") != text { panic("another platform changed") }
+  }
+}
+
+fn main() {
+  suite = List.filled_by(suite_size, seed => page(seed, 20 + seed % 30))
+  try_change("no change", suite, 0, text => text)
+  try_change("new quotes", suite, 1, text => text.replace(`"`, "'"))
+  try_change("a different change to each", suite, suite_size, text => text + text.lines()[0])
+
+  try_change("one long text", [page(1, 100_000)], 1, text => text.replace(":", " ="))
+
+  one_liners = List.filled_by(10, seed => page(seed, 1000 * (seed + 1)).replace("\n", ""))
+  try_change("long lines", one_liners, 1, text => text.replace(`"`, "'"))
+}
