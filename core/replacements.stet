@@ -10,8 +10,9 @@ pub Replacement is Ordered
 // Lists the different replacements that turn `before` into `after`, in order. It leaves out where
 // and how often each is made, since those vary among the texts that one formatting change touches.
 pub fn between(before: Str, after: Str) -> List<Replacement> {
-  old_lines = lines_with_endings(before)
-  new_lines = lines_with_endings(after)
+  all_old = lines_with_endings(before)
+  all_new = lines_with_endings(after)
+  (old_lines, new_lines) = without_equal_ends(all_old, all_new)
   var found = Set<Replacement>(), removed = List<Str>(), added = List<Str>()
 
   // Lines are lined up without their outer spaces. Otherwise a change of indentation would pair a
@@ -31,6 +32,19 @@ pub fn between(before: Str, after: Str) -> List<Replacement> {
 
   compare_blocks(edit found, removed, added)
   found.into_list().sorted()
+}
+
+// Sets aside the first and last lines that are exactly equal, so that none of them is lined up with
+// a line that only looks like it once it's trimmed.
+fn without_equal_ends(before: [Str], after: [Str]) -> ([Str], [Str]) {
+  shortest = min(before.size, after.size)
+  var head = 0, tail = 0
+  while head < shortest and before[head] == after[head] { head += 1 }
+  while head + tail < shortest and before[before.size - 1 - tail] == after[after.size - 1 - tail] {
+    tail += 1
+  }
+
+  (before[head..before.size - tail], after[head..after.size - tail])
 }
 
 // Compares line by line where it can, since a word diff gets coarse when it has many changes.

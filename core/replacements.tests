@@ -20,6 +20,12 @@ test "a change of indentation is only that" {
   })
 }
 
+test "a field that's added after a closing brace is one insertion" {
+  before = "\{\n  a: \{\n    b: 1\n  }\n}\n"
+  after = "\{\n  a: \{\n    b: 1\n  },\n  v: 2\n}\n"
+  expect between(before, after) == [replacing("", ",\n  v: 2")]
+}
+
 test "a long text with a change on every line has one replacement" {
   before = List.filled_by(3000, n => "row: {n % 7}, {n % 3}\n").join("")
   expect between(before, before.replace(":", " =")) == [replacing(":", " =")]
