@@ -39,8 +39,18 @@ pub fn Ledger.new() -> Ledger {
 
 // Makes a ledger from snapshots that are already approved.
 pub fn Ledger.of(snapshots: [Snapshot]) -> Ledger fails ConflictingSnapshots {
+  claim fails == any a in snapshots {
+    any b in snapshots {
+      a.id == b.id and a.platform == b.platform and a.text != b.text
+    }
+  }
+
+  claim if succeeds { holds_exactly(result, snapshots) }
+
   var ledger = Ledger.new()
-  for snapshot in snapshots {
+  for at, snapshot in snapshots {
+    invariant holds_exactly(ledger, snapshots[..at])
+
     if ledger.expected(snapshot.id, snapshot.platform) is some(text) and text != snapshot.text {
       fail ConflictingSnapshots { id: snapshot.id, platform: snapshot.platform }
     }
@@ -49,6 +59,14 @@ pub fn Ledger.of(snapshots: [Snapshot]) -> Ledger fails ConflictingSnapshots {
   }
 
   ledger
+}
+
+spec fn holds_exactly(ledger: Ledger, snapshots: [Snapshot]) -> Bool {
+  (every given in snapshots { ledger.expected(given.id, given.platform) == given.text })
+    and every id: SnapshotId, platform: Text {
+      ledger.expected(id, platform) is none
+        or any given in snapshots { given.id == id and given.platform == platform }
+    }
 }
 
 // Reads what `to_json` wrote.
@@ -95,6 +113,29 @@ pub StaleReview is Shown {
 // Where it differed, it keeps its variant. It never loses a snapshot, since only a run on that
 // platform can show that one is obsolete there.
 pub fn Ledger.accept(take self, group: Group, also_for: [Text] = []) -> Ledger fails StaleReview {
+  claim fails == any id, change in group.changes {
+    (old self).expected(id, group.platform) != change.before
+      and (old self).expected(id, group.platform) != change.after
+  }
+
+  claim if succeeds {
+    every id, change in group.changes {
+      every platform: Text {
+        had = (old self).expected(id, platform)
+        result.expected(id, platform) == accepted(change, group.platform, also_for, platform, had)
+      }
+    }
+  }
+
+  // Nothing changes outside the group, or for a platform that wasn't named.
+  claim if succeeds {
+    every id: SnapshotId, platform: Text {
+      if not group.changes.has(id) or (platform != group.platform and not also_for.has(platform)) {
+        result.expected(id, platform) == (old self).expected(id, platform)
+      }
+    }
+  }
+
   for id, change in group.changes {
     current = @expected(id, group.platform)
     if current != change.before and current != change.after {
@@ -102,17 +143,57 @@ pub fn Ledger.accept(take self, group: Group, also_for: [Text] = []) -> Ledger f
     }
   }
 
-  for id, change in group.changes { @apply(id, change, group.platform, also_for) }
+  for id, change in group.changes {
+    invariant every done: SnapshotId, platform: Text {
+      had = (old self).expected(done, platform)
+      if group.changes.get(done) is some(made) and not _rest.has(done) {
+        @expected(done, platform) == accepted(made, group.platform, also_for, platform, had)
+      } else {
+        @expected(done, platform) == had
+      }
+    }
+
+    @apply(id, change, group.platform, also_for)
+  }
+
   self
 }
 
-fn Ledger.apply(edit self, id: SnapshotId, change: Change, platform: Str, also_for: [Text]) {
-  text = change.after else return @remove(id, platform)
-  for other in also_for {
+// What a platform expects once a change has been accepted, given the text that it had.
+spec fn accepted(
+  change: Change,
+  reviewed: Str,
+  also_for: [Text],
+  platform: Str,
+  had: Str?,
+) -> Str? {
+  follows = also_for.has(platform) and had == change.before and change.after is not none
+  if platform == reviewed or follows { change.after } else { had }
+}
+
+fn Ledger.apply(edit self, id: SnapshotId, change: Change, reviewed: Str, also_for: [Text]) {
+  claim every any_id: SnapshotId, platform: Text {
+    had = (old self).expected(any_id, platform)
+    now = @expected(any_id, platform)
+    if any_id == id {
+      now == accepted(change, reviewed, also_for, platform, had)
+    } else {
+      now == had
+    }
+  }
+
+  text = change.after else return @remove(id, reviewed)
+  for at, other in also_for {
+    invariant every any_id: SnapshotId, platform: Text {
+      had = (old self).expected(any_id, platform)
+      has_followed = any_id == id and also_for[..at].has(platform) and had == change.before
+      @expected(any_id, platform) == if has_followed { change.after } else { had }
+    }
+
     if @expected(id, other) == change.before { @set(id, other, text) }
   }
 
-  @set(id, platform, text)
+  @set(id, reviewed, text)
 }
 
 fn Ledger.set(edit self, id: SnapshotId, platform: Str, text: Str) {
