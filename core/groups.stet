@@ -28,6 +28,15 @@ pub fn Group.report(self) -> Text { report.describe(self) }
 
 // Leaves some snapshots out, so that the rest can be accepted without them.
 pub fn Group.without(self, ids: [SnapshotId]) -> Group {
+  claim result.platform == @platform and result.pattern == @pattern
+  claim every id: SnapshotId {
+    if ids.has(id) {
+      not result.changes.has(id)
+    } else {
+      result.changes.get(id) == @changes.get(id)
+    }
+  }
+
   left_out = Set.of(ids)
   Group {
     platform: @platform,
@@ -38,8 +47,24 @@ pub fn Group.without(self, ids: [SnapshotId]) -> Group {
 
 // Returns the largest group first. Ties, and each group's changes, keep the order of `changes`.
 internal fn gather(ledger: Ledger, platform: Str, changes: Map<SnapshotId, Change>) -> List<Group> {
+  claim every id, _ in changes {
+    any group in result { group.changes.has(id) }
+  }
+
+  claim every group in result {
+    group.platform == platform and every id, change in group.changes { changes.get(id) == change }
+  }
+
   var alike = Map<Pattern, Map<SnapshotId, Change>>()
   for id, change in changes {
+    invariant every done, _ in changes {
+      _rest.has(done) or any _, members in alike { members.has(done) }
+    }
+
+    invariant every _, members in alike {
+      every done, made in members { changes.get(done) == made }
+    }
+
     alike.get_or_insert(pattern_of(ledger, id, change), Map())[id] = change
   }
 

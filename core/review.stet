@@ -37,11 +37,53 @@ pub type Review {
 }
 
 pub fn Review.of(ledger: Ledger, run: Run) -> Review fails ConflictingOutputs {
+  claim fails == has_conflict(run.outputs)
+  claim if succeeds {
+    every id: SnapshotId { is_marked_right(ledger, run, id, result.statuses.get(id)) }
+  }
+
+  // A test that was skipped or stopped early has nothing obsolete, and nothing up for removal.
+  claim if succeeds {
+    every id, status in result.statuses { status != :obsolete or run.finished.has(id.test) }
+  }
+
+  claim if succeeds {
+    every group in result.groups {
+      every id, change in group.changes { change.after is not none or run.finished.has(id.test) }
+    }
+  }
+
+  // The groups offer all that needs review and nothing else, with the ledger's and the run's texts.
+  claim if succeeds {
+    every id, status in result.statuses {
+      (status is :new | :changed | :obsolete)
+        == any group in result.groups { group.changes.has(id) }
+    }
+  }
+
+  claim if succeeds {
+    every group in result.groups {
+      group.platform == run.platform and every id, change in group.changes {
+        result.statuses.has(id) and is_true_to(ledger, run, id, change)
+      }
+    }
+  }
+
   outputs = outputs_by_id(run.outputs)
   finished = Set.of(run.finished)
 
   var statuses = Map<SnapshotId, Status>(), changes = Map<SnapshotId, Change>()
-  for id in Set.of(ledger.ids() + outputs.keys()).into_list().sorted() {
+  ids = Set.of(ledger.ids() + outputs.keys()).into_list().sorted()
+  for at, id in ids {
+    invariant every done in ids[..at] { is_marked_right(ledger, run, done, statuses.get(done)) }
+    invariant every done, status in statuses {
+      is_marked_right(ledger, run, done, status) and changes.has(done) == status.needs_review
+    }
+
+    invariant every done, change in changes {
+      statuses.has(done) and is_true_to(ledger, run, done, change)
+    }
+
     before = ledger.expected(id, run.platform)
     after = outputs.get(id)
     status = status_of(before, after, finished.has(id.test)) else continue
@@ -65,8 +107,15 @@ pub fn Review.summary(self) -> Text { report.summary(self) }
 
 // An output may be repeated with the same text, as it is when a test is retried.
 fn outputs_by_id(outputs: [Output]) -> Map<SnapshotId, Text> {
+  claim fails == has_conflict(outputs)
+  claim if succeeds {
+    every id: SnapshotId { is_output(outputs, id, result.get(id)) }
+  }
+
   var texts = Map<SnapshotId, Text>()
-  for output in outputs {
+  for at, output in outputs {
+    invariant every id: SnapshotId { is_output(outputs[..at], id, texts.get(id)) }
+
     if texts.get(output.id) is some(text) and text != output.text {
       fail ConflictingOutputs { id: output.id }
     }
@@ -84,5 +133,41 @@ fn status_of(approved: Str?, received: Str?, has_finished: Bool) -> Status? {
     (none, some(_)) => :new
     (some(_), none) => if has_finished { :obsolete } else { :unchecked }
     (none, none) => none
+  }
+}
+
+// The claims above are written in these terms.
+
+spec fn has_conflict(outputs: [Output]) -> Bool {
+  any a in outputs {
+    any b in outputs { a.id == b.id and a.text != b.text }
+  }
+}
+
+spec fn is_produced(outputs: [Output], id: SnapshotId) -> Bool {
+  any output in outputs { output.id == id }
+}
+
+// Whether `text` is what was produced for a snapshot, where none means that nothing was.
+spec fn is_output(outputs: [Output], id: SnapshotId, text: Str?) -> Bool {
+  (text is not none) == is_produced(outputs, id)
+    and every output in outputs { output.id != id or text == output.text }
+}
+
+spec fn is_true_to(ledger: Ledger, run: Run, id: SnapshotId, change: Change) -> Bool {
+  change.before == ledger.expected(id, run.platform) and is_output(run.outputs, id, change.after)
+}
+
+spec fn is_marked_right(ledger: Ledger, run: Run, id: SnapshotId, status: Status?) -> Bool {
+  expected = ledger.expected(id, run.platform)
+  is_approved = expected is not none
+  has_output = is_produced(run.outputs, id)
+  match status {
+    some(:matching) => is_approved and is_output(run.outputs, id, expected)
+    some(:changed) => is_approved and has_output and not is_output(run.outputs, id, expected)
+    some(:new) => not is_approved and has_output
+    some(:obsolete) => is_approved and not has_output and run.finished.has(id.test)
+    some(:unchecked) => is_approved and not has_output and not run.finished.has(id.test)
+    none => not is_approved and not has_output
   }
 }

@@ -1,0 +1,38 @@
+// Laws about a review followed by acceptances. This file is only here for its proofs, and the
+// package's users can't import it.
+import ./approvals { Ledger, Review, Run, SnapshotId }
+
+// Even a caller who accepts every group unread can't harm what the run had no say in.
+pub fn accept_everything(ledger: Ledger, run: Run, also_for: [Text]) -> Ledger {
+  // A snapshot that a skipped or stopped test didn't produce is kept as it was, on every platform.
+  claim if succeeds {
+    every id: SnapshotId, platform: Text {
+      if not run.finished.has(id.test) and not run.outputs.any(output => output.id == id) {
+        result.expected(id, platform) == ledger.expected(id, platform)
+      }
+    }
+  }
+
+  claim if succeeds {
+    every id: SnapshotId, platform: Text {
+      if platform != run.platform and not also_for.has(platform) {
+        result.expected(id, platform) == ledger.expected(id, platform)
+      }
+    }
+  }
+
+  var updated = ledger
+  for group in Review.of(ledger, run).groups {
+    invariant every id: SnapshotId, platform: Text {
+      is_unchecked =
+        not run.finished.has(id.test) and not run.outputs.any(output => output.id == id)
+      if is_unchecked or (platform != run.platform and not also_for.has(platform)) {
+        updated.expected(id, platform) == ledger.expected(id, platform)
+      }
+    }
+
+    updated = updated.accept(group, also_for)
+  }
+
+  updated
+}
