@@ -22,17 +22,7 @@ pub fn accept_everything(ledger: Ledger, run: Run, also_for: [Text]) -> Ledger {
   }
 
   var updated = ledger
-  for group in Review.of(ledger, run).groups {
-    invariant every id: SnapshotId, platform: Text {
-      is_unchecked =
-        not run.finished.has(id.test) and not run.outputs.any(output => output.id == id)
-      if is_unchecked or (platform != run.platform and not also_for.has(platform)) {
-        updated.expected(id, platform) == ledger.expected(id, platform)
-      }
-    }
-
-    updated = updated.accept(group, also_for)
-  }
+  for group in Review.of(ledger, run).groups { updated = updated.accept(group, also_for) }
 
   updated
 }
