@@ -19,3 +19,16 @@
 5. No difference hides in a group: each of its snapshots differs only by what the group lists.
 6. Accepting from an old review never overwrites a text other than the one that I reviewed.
 7. A ledger that I save reads back with every text exactly as it was.
+
+## Other rules
+- Snapshots are UTF-8 text. Nothing is normalized, so a line ending or a trailing space is a change.
+- Names of tests, snapshots and platforms are compared exactly, and may be any text.
+- A run may repeat an output with the same text, as a retried test does.
+- Groups of equal size are in order of their first snapshots, whatever order the tests ran in.
+- Amounts of white space count, so a change of indentation makes a group for each set of depths.
+- A line or block with hundreds of changes and few distinct words may be described by larger
+  replacements than it needs, which can split a group.
+- A ported snapshot is compared with a platform that has the same text, or else with the first by
+  name.
+- A report names every snapshot in its group, shows the first, and escapes control characters.
+- A saved ledger with another version, or with an unknown field, is refused.
