@@ -6,11 +6,13 @@ import ./ledger { ConflictingSnapshots, Ledger, Snapshot, SnapshotId }
 
 type Version = Int where it == 1, "must be 1"
 
-data SavedLedger is Json { version: Version, snapshots: List<SavedSnapshot> }
+data SavedLedger { version: Version, snapshots: List<SavedSnapshot> }
 data SavedSnapshot { test: Text, name: Text, variants: List<SavedVariant> }
 
 // A text that ends with a line feed has an empty last line.
 data SavedVariant { platforms: List<Text>, lines: List<Text> }
+
+SavedLedger is Json { is_saved = true }
 
 internal fn encode(ledger: Ledger) -> Text {
   snapshots = ledger.ids().map(id => {
