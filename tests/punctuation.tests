@@ -81,3 +81,148 @@ test "a field that's added is one group, whatever it comes after" {
   expect patterns(review) == [:changed([replacing("", ",\n  v: 2")])]
   expect tests_by_group(review) == [["a", "b"]]
 }
+
+// There are few of everything, so that a changed line often looks like one of its neighbors.
+type Depth = Int where 0 <= it <= 3
+
+table Word | text: Str {
+  nothing  | ""
+  latin    | "a"
+  accented | "e\u{301}"
+}
+
+table Mark | text: Str {
+  comma    | ","
+  brace    | "}"
+  call_end | ");"
+  wide     | "，"
+  check    | "✔\u{fe0f}"
+}
+
+table Ending | text: Str {
+  line_feed  | "\n"
+  crlf       | "\r\n"
+}
+
+data Line { depth: Depth, word: Word, mark: Mark? }
+
+fn Line.text(self) -> Text { "  ".repeat(@depth) + @word.text + (@mark?.text else "") }
+
+// Returns a text without and with a mark at the ends of the chosen lines, and of a first one.
+fn unmarked_and_marked(lines: [(Line, Bool)], mark: Mark, ending: Ending) -> (Text, Text) {
+  var unmarked = "first", marked = "first" + mark.text
+  for (line, is_chosen) in lines {
+    unmarked.add(ending.text + line.text())
+    marked.add(ending.text + line.text() + if is_chosen { mark.text } else { "" })
+  }
+
+  (unmarked, marked)
+}
+
+test "a mark that's added to or removed from the ends of lines is the only replacement" (
+  lines: List<(Line, Bool)>,
+  mark: Mark,
+  ending: Ending,
+) {
+  (unmarked, marked) = unmarked_and_marked(lines, mark, ending)
+  for (before, after, made) in [
+    (unmarked, marked, replacing("", mark.text)),
+    (marked, unmarked, replacing(mark.text, "")),
+  ] {
+    ledger = Ledger.of([approved("a", "linux", before)])
+    expect only_group(ledger, run_on("linux", [output("a", after)])).pattern == :changed([made])
+    expect only_group(ledger, run_on("mac", [output("a", after)])).pattern
+      == :ported(from: "linux", replacements: [made])
+  }
+}
+
+test "a mark may be all that a last line has" {
+  review = review_of([("a", flat, flat_with_commas + ","), ("b", nested, nested_with_commas + ",")])
+  expect patterns(review) == [:changed([replacing("", ",")])]
+  expect patterns(review_of([("b", nested_with_commas + ",", nested)]))
+    == [:changed([replacing(",", "")])]
+}
+
+test "a last line may gain or lose its ending as the punctuation changes" {
+  expect patterns(review_of([("b", nested.trim(), nested_with_commas)]))
+    == [:changed([replacing("", "\n"), replacing("", ",")])]
+  expect patterns(review_of([("b", nested, nested_with_commas.trim())]))
+    == [:changed([replacing("", ","), replacing("\n", "")])]
+}
+
+type FurtherChange = word | indentation | other_mark | line_ending | new_line | lost_line
+
+test "an output with a further change is kept out of a mark's group" (
+  above: List<(Line, Bool)>,
+  below: List<(Line, Bool)>,
+  mark: Mark,
+  further: FurtherChange,
+) {
+  (top, marked_top) = unmarked_and_marked(above, mark, :line_feed)
+  (bottom, marked_bottom) = unmarked_and_marked(below, mark, :line_feed)
+  middle = match further {
+    :word => "  x: 2\n"
+    :indentation => "    x: 1\n"
+    :other_mark => "  x= 1\n"
+    :line_ending => "  x: 1\r\n"
+    :new_line => "  x: 1\n\n"
+    :lost_line => ""
+  }
+
+  before = "{top}\n  x: 1\n{bottom}"
+  review = review_of([
+    ("a", "x", "x" + mark.text),
+    ("b", before, "{marked_top}\n  x: 1\n{marked_bottom}"),
+    ("c", before, "{marked_top}\n{middle}{marked_bottom}"),
+  ])
+
+  expect tests_by_group(review) == [["a", "b"], ["c"]]
+}
+
+fn replacements_between(before: Str, after: Str) -> Set<Replacement> {
+  match patterns(review_of([("a", before, after)])) {
+    [] => Set()
+    [:changed(made)] => Set.of(made)
+    else => panic("expected at most one changed group")
+  }
+}
+
+// The marks on either side of a line's word, and what ends the line.
+data Punctuation { left: Mark?, right: Mark?, ending: Ending }
+
+fn Punctuation.around(self, depth: Depth, word: Word, indent: Str) -> Text {
+  indent.repeat(depth) + (@left?.text else "") + word.text + (@right?.text else "") + @ending.text
+}
+
+test "new punctuation makes just the replacements that each line makes alone" (
+  lines: List<(Depth, Word, Punctuation, Punctuation)>,
+) {
+  indent = each("", "  ", "\t")
+  var before = "", after = "", made = Set<Replacement>()
+  for (depth, word, was, now) in lines {
+    old_line = was.around(depth, word, indent)
+    new_line = now.around(depth, word, indent)
+    before.add(old_line)
+    after.add(new_line)
+    made.add_all(replacements_between(old_line, new_line))
+  }
+
+  expect replacements_between(before, after) == made
+}
+
+test "lines that moved up are an insertion and a deletion, if their words or indentation differ" {
+  lines = each(
+    "а|б|в|г",
+    "春|夏|秋|冬",
+    "١|٢|٣|٤",
+    "क|कि|की|कु",
+    "_|__|___|____",
+    "abc|a.bc|ab.c|a.b.c",
+    "}|\t]|\t\t)|\t\t\t>",
+  )
+    .split('|')
+    .map(line => line + "\n")
+
+  expect replacements_between(lines[..3].join(""), lines[1..].join(""))
+    == Set.of([replacing(lines[0], ""), replacing("", lines[3])])
+}
