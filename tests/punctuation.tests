@@ -136,6 +136,11 @@ test "a mark that's added to or removed from the ends of lines is the only repla
   }
 }
 
+test "a mark on some of several equal lines is the only replacement" {
+  review = review_of([("a", "first\r\né\r\né\r\né", "first,\r\né,\r\né\r\né,")])
+  expect patterns(review) == [:changed([replacing("", ",")])]
+}
+
 test "a mark may be all that a last line has" {
   review = review_of([("a", flat, flat_with_commas + ","), ("b", nested, nested_with_commas + ",")])
   expect patterns(review) == [:changed([replacing("", ",")])]
