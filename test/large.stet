@@ -8,6 +8,27 @@ fn page(seed: Int, rows: Int) -> Text {
   List.filled_by(rows, row => "  field_{row}: \"value {seed * 31 + row}\",\n").join("")
 }
 
+// Objects inside one another. At every third depth, a field follows the inner object.
+fn nested(seed: Int, depth: Int) -> Text {
+  var text = ""
+  for level in 0..depth { text.add("  ".repeat(level) + "field_{level}: \{\n") }
+  text.add("  ".repeat(depth) + "value: {seed}\n")
+  for level in reverse 0..depth {
+    indent = "  ".repeat(level)
+    text.add(
+      if (seed + level) % 3 == 0 { "{indent}},\n{indent}more: true\n" } else { "{indent}}\n" }
+    )
+  }
+
+  text
+}
+
+fn with_trailing_commas(text: Str) -> Text {
+  text.lines()
+    .map(line => if line.ends_with("\{") or line.ends_with(",") { "{line}\n" } else { "{line},\n" })
+    .join("")
+}
+
 fn id_of(number: Int) -> SnapshotId { SnapshotId { test: "test {number}" } }
 
 fn ledger_of(texts: [Text]) -> Ledger {
@@ -56,4 +77,9 @@ fn main() {
 
   one_liners = List.filled_by(10, seed => page(seed, 1000 * (seed + 1)).replace("\n", ""))
   try_change("long lines", one_liners, 1, text => text.replace(`"`, "'"))
+
+  trees = List.filled_by(suite_size, seed => nested(seed, 1 + seed % 20)) + [nested(0, 1000)]
+  try_change("trailing commas", trees, 1, with_trailing_commas)
+  try_change("no commas", trees.map(with_trailing_commas), 1, text => text.replace(",", ""))
+  try_change("square brackets", trees, 1, text => text.replace("\{", "[").replace("}", "]"))
 }
