@@ -9,6 +9,11 @@
 - **What is "changed in the same way"?** Two changes are alike if they're made of the same set of
   replacements, wherever and however often each is made. Asking for equal diffs would leave three
   hundred outputs with one formatting change in three hundred groups.
+- **Is a comma in the middle of a line a "further change" to trailing commas?** Not if it's the same
+  replacement, `""` with `","`, since where it's made is ignored. That output joins the group.
+- **What is punctuation, when lines are compared by position?** All that's neither indentation nor
+  a word, so symbols, emoji and the spaces inside a line too. `1,000` to `1000` changes the words,
+  and so does removing the only mark between two Chinese characters.
 
 ## Rules that must always hold
 1. An approved snapshot changes only when I accept a change to it, and then to the text I reviewed.
@@ -19,6 +24,8 @@
 5. No difference hides in a group: each of its snapshots differs only by what the group lists.
 6. Accepting from an old review never overwrites a text other than the one that I reviewed.
 7. A ledger that I save reads back with every text exactly as it was.
+8. Outputs that differ from their approved texts only by the same mark, added at or removed from
+   the ends of lines, are one group with that one replacement, however deeply they're nested.
 
 ## Other rules
 - Snapshots are UTF-8 text. Nothing is normalized, so a line ending or a trailing space is a change.
@@ -26,6 +33,8 @@
 - A run may repeat an output with the same text, as a retried test does.
 - Groups of equal size are in order of their first snapshots, whatever order the tests ran in.
 - Amounts of white space count, so a change of indentation makes a group for each set of depths.
+- The empty line after a text's last line feed can gain a mark like any other, so `a\n` and `a\n,`
+  are compared by position.
 - A line or block with hundreds of changes and few distinct words may be described by larger
   replacements than it needs, which can split a group.
 - A ported snapshot is compared with a platform that has the same text, or else with the first by

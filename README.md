@@ -1,7 +1,8 @@
 # approvals
 A Stet package that compares test outputs with approved snapshots, and manages their review. When
-one formatting change alters three hundred outputs, you review one group and accept it once. Each
-platform has its own approved texts. The package reads and writes no files, so it fits any runner.
+one formatting change alters three hundred outputs, you review and accept them a group at a time.
+Each platform has its own approved texts. The package reads and writes no files, so it fits any
+runner.
 
 Add it with `stet add DIR scope/approvals`, where DIR is this folder.
 
@@ -77,6 +78,16 @@ Replacements are of whole words or marks, and where or how often each is made is
 version goes from 1 to 2 and a count wrongly does too, they share a group. When a replacement is
 that general, look through the group's `changes`, and leave the wrong ones out with `without`.
 
+Suppose that an output has as many lines as the text that it's compared with, and that each line
+keeps its indentation and its words, so that only punctuation and line endings differ. Then its
+replacements are just those that each line makes to the old line in the same position, whether it's
+changed or ported. So outputs that differ only by the same mark, added at or removed from the ends
+of lines, are one group with that one replacement, however deeply they're nested. A word is a run
+of letters, digits and underscores, in any script.
+
+Beyond that rule, the package has to guess which lines correspond, and one change may be split
+among several groups.
+
 ## What's proved
 These hold for every ledger and run, for calls that return.
 - Each snapshot gets the mark in the table above, so none is obsolete unless its test is listed as
@@ -93,6 +104,7 @@ These hold for every ledger and run, for calls that return.
 ## What's only tested
 - Which changes share a group, that none is in two, and that a group's replacements account for
   every difference in it.
+- That lines which keep their indentation and their words are compared by position.
 - That a saved ledger reads back exactly, and that a file that's cut short or conflicting is refused.
 - The reports, the order of results, `variants`, `marked` and `is_clean`.
 - Speed: reviewing ten thousand changed snapshots of a kilobyte each takes under a second.
