@@ -99,14 +99,15 @@ These hold for every ledger and run, for calls that return.
   as described above. An acceptance is refused exactly when it's stale.
 - Even if you accept every group, a snapshot that an unfinished test didn't produce is kept as it
   was, on every platform.
-- `Ledger.of` holds exactly the snapshots that it's given.
+- `Ledger.of` holds exactly the snapshots that it's given. `ids` lists just the snapshots that
+  have a text, and `variants` lists every platform that has one, with that text.
 
 ## What's only tested
 - Which changes share a group, that none is in two, and that a group's replacements account for
   every difference in it.
 - That lines which keep their indentation and their words are compared by position.
 - That a saved ledger reads back exactly, and that a file that's cut short or conflicting is refused.
-- The reports, the order of results, `variants`, `marked` and `is_clean`.
+- The reports, the order of results, that equal texts share a variant, `marked` and `is_clean`.
 - Speed: reviewing ten thousand changed snapshots of a kilobyte each takes under a second.
 
 Some indexes and sums are checked at run time, and would panic if the package had a bug.

@@ -21,6 +21,8 @@ pub data Snapshot { id: SnapshotId, platform: Text, text: Text }
 // Holds each snapshot's text by platform. There's no default text for other platforms to fall back
 // on, since approving one would change what they expect.
 pub type Ledger { texts: Map<SnapshotId, Map<Text, Text>> }
+  // An entry with no text would make two ledgers unequal though they expect the same.
+  claim every _, by_platform in @texts { not by_platform.is_empty() }
 
 pub Ledger is Equal
 
@@ -83,16 +85,44 @@ pub fn Ledger.expected(self, id: SnapshotId, platform: Str) -> Str? {
 }
 
 // Lists the snapshots that any platform has a text for, in order.
-pub fn Ledger.ids(self) -> List<SnapshotId> { @texts.keys().sorted() }
+pub fn Ledger.ids(self) -> List<SnapshotId> {
+  claim every id: SnapshotId {
+    result.has(id) == any platform: Text { @expected(id, platform) is not none }
+  }
+
+  prove every id, texts in @texts { @expected(id, texts.key_at(0)) is not none }
+  @texts.keys().sorted()
+}
 
 // The platforms that agree on one text for a snapshot.
 pub data Variant { platforms: List<Text>, text: Text }
 
 // Lists a snapshot's different texts, in order of their platforms' names.
 pub fn Ledger.variants(self, id: SnapshotId) -> List<Variant> {
+  // Each platform is listed with its own text, and none that has a text is left out.
+  claim every variant in result {
+    not variant.platforms.is_empty()
+      and every platform in variant.platforms { @expected(id, platform) == variant.text }
+  }
+
+  claim every platform: Text {
+    @expected(id, platform) is none or any variant in result { variant.platforms.has(platform) }
+  }
+
   texts = @texts.get(id) else return []
   var platforms_by_text = Map<Str, List<Text>>()
-  for platform in texts.keys().sorted() {
+  names = texts.keys().sorted()
+  for at, platform in names {
+    invariant every text, platforms in platforms_by_text {
+      not platforms.is_empty() and every listed in platforms { texts.get(listed) == text }
+    }
+
+    invariant every done in names[..at] {
+      texts.get(done) is some(text)
+        and platforms_by_text.get(text) is some(platforms)
+        and platforms.has(done)
+    }
+
     platforms_by_text.get_or_insert(texts[platform], []).push(platform)
   }
 
