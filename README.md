@@ -101,12 +101,15 @@ These hold for every ledger and run, for calls that return.
   was, on every platform.
 - `Ledger.of` holds exactly the snapshots that it's given. `ids` lists just the snapshots that
   have a text, and `variants` lists every platform that has one, with that text.
+- `from_json` accepts whatever `to_json` returns, and gives an equal ledger, with every text exactly
+  as it was. This rests on the claims of Stet's JSON library. One fact that those leave out, that
+  indenting the file adds no escape for half a surrogate pair, is checked on every save.
 
 ## What's only tested
 - Which changes share a group, that none is in two, and that a group's replacements account for
   every difference in it.
 - That lines which keep their indentation and their words are compared by position.
-- That a saved ledger reads back exactly, and that a file that's cut short or conflicting is refused.
+- The saved file's layout, and how a file that's been cut short, merged or edited is read or refused.
 - The reports, the order of results, that equal texts share a variant, `marked` and `is_clean`.
 - Speed: reviewing ten thousand changed snapshots of a kilobyte each takes under a second.
 

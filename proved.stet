@@ -1,6 +1,7 @@
-// Laws about a review followed by acceptances. This file is only here for its proofs, and the
-// package's users can't import it.
+// Laws about several calls. This file is only here for its proofs, and the package's users can't
+// import it.
 import ./approvals { Ledger, Review, Run, SnapshotId }
+import ./core/ledger { equal_by_texts }
 
 // Even a caller who accepts every group unread can't harm what the run had no say in.
 pub fn accept_everything(ledger: Ledger, run: Run, also_for: [Text]) -> Ledger {
@@ -25,4 +26,20 @@ pub fn accept_everything(ledger: Ledger, run: Run, also_for: [Text]) -> Ledger {
   for group in Review.of(ledger, run).groups { updated = updated.accept(group, also_for) }
 
   updated
+}
+
+// A saved ledger is never refused, and reads back with every text exactly as it was.
+pub fn save_and_read(ledger: Ledger) -> Ledger {
+  claim succeeds
+  claim if succeeds {
+    every id: SnapshotId, platform: Text {
+      result.expected(id, platform) == ledger.expected(id, platform)
+    }
+  }
+
+  claim if succeeds { result == ledger }
+
+  read_back = Ledger.from_json(ledger.to_json())
+  proof equal_by_texts(read_back, ledger)
+  read_back
 }

@@ -26,6 +26,34 @@ pub type Ledger { texts: Map<SnapshotId, Map<Text, Text>> }
 
 pub Ledger is Equal
 
+// Two ledgers that expect the same texts are equal, however they were made.
+pub proof fn equal_by_texts(a: Ledger, b: Ledger) {
+  require every id: SnapshotId, platform: Text {
+    a.expected(id, platform) == b.expected(id, platform)
+  }
+
+  claim a == b
+
+  entries_match(a, b)
+  entries_match(b, a)
+}
+
+proof fn entries_match(a: Ledger, b: Ledger) {
+  require every id: SnapshotId, platform: Text {
+    a.expected(id, platform) == b.expected(id, platform)
+  }
+
+  claim every id, texts in a.texts {
+    b.texts.get(id) is some(others)
+      and every platform, text in texts { others.get(platform) == text }
+  }
+
+  prove every id, texts in a.texts { b.expected(id, texts.key_at(0)) is not none }
+  prove every id, texts in a.texts {
+    every platform, text in texts { b.expected(id, platform) == text }
+  }
+}
+
 // One snapshot was given two different texts for the same platform.
 pub data ConflictingSnapshots { id: SnapshotId, platform: Text }
 

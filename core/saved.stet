@@ -15,22 +15,66 @@ data SavedVariant { platforms: List<Text>, lines: List<Text> }
 SavedLedger is Json { is_saved = true }
 
 internal fn encode(ledger: Ledger) -> Text {
-  snapshots = ledger.ids().map(id => {
-    variants = ledger.variants(id).map(variant => SavedVariant {
-      platforms: variant.platforms,
-      lines: variant.text.split('\n').map(line => copy line),
-    })
+  claim any file: SavedLedger {
+    json.means_strictly(result, file) and describes(file, ledger)
+  }
 
-    SavedSnapshot { test: id.test, name: id.name, variants }
-  })
+  file = laid_out(ledger)
+  text = json.pretty(json.encode(file)) + "\n"
 
-  json.pretty(json.encode(SavedLedger { version: 1, snapshots })) + "\n"
+  // `decode` would refuse such a file, and `pretty` isn't proved never to write one.
+  if json.has_lone_surrogate(text) { panic("json.pretty wrote half a surrogate pair") }
+  prove json.means_strictly(text, file)
+  text
 }
 
 // Unknown fields are refused, since the next save would drop them.
 internal fn decode(source: [u8]) -> Ledger fails json.Error | ConflictingSnapshots {
+  Ledger.of(snapshots_in(json.decode_strict<SavedLedger>(source)))
+}
+
+fn laid_out(ledger: Ledger) -> SavedLedger {
+  claim describes(result, ledger)
+
+  snapshots = ledger.ids().map(id => {
+    variants = ledger.variants(id)
+      .map(variant => SavedVariant { platforms: variant.platforms, lines: lines_of(variant.text) })
+
+    SavedSnapshot { test: id.test, name: id.name, variants }
+  })
+
+  SavedLedger { version: 1, snapshots }
+}
+
+fn lines_of(text: Str) -> List<Text> {
+  claim result.join("\n") == text
+
+  lines = text.split('\n').map(line => copy line)
+  prove lines == text.parts('\n')
+  proof parts_rejoin(text, lines, "\n")
+  lines
+}
+
+fn snapshots_in(file: SavedLedger) -> List<Snapshot> {
+  claim every snapshot in result {
+    lists(file.snapshots, snapshot.id, snapshot.platform, snapshot.text)
+  }
+
+  claim every saved in file.snapshots {
+    every variant in saved.variants {
+      every platform in variant.platforms {
+        any snapshot in result {
+          snapshot.id.test == saved.test
+            and snapshot.id.name == saved.name
+            and snapshot.platform == platform
+            and snapshot.text == variant.lines.join("\n")
+        }
+      }
+    }
+  }
+
   var snapshots = List<Snapshot>()
-  for saved in json.decode_strict<SavedLedger>(source).snapshots {
+  for saved in file.snapshots {
     id = SnapshotId { test: saved.test, name: saved.name }
     for variant in saved.variants {
       text = variant.lines.join("\n")
@@ -38,5 +82,29 @@ internal fn decode(source: [u8]) -> Ledger fails json.Error | ConflictingSnapsho
     }
   }
 
-  Ledger.of(snapshots)
+  snapshots
+}
+
+// Whether the file gives this text for a snapshot and a platform.
+spec fn lists(snapshots: [SavedSnapshot], id: SnapshotId, platform: Str, text: Str) -> Bool {
+  any saved in snapshots {
+    saved.test == id.test and saved.name == id.name and any variant in saved.variants {
+      variant.platforms.has(platform) and variant.lines.join("\n") == text
+    }
+  }
+}
+
+// Whether the file has all of the ledger's texts, and no others.
+spec fn describes(file: SavedLedger, ledger: Ledger) -> Bool {
+  (every saved in file.snapshots {
+    every variant in saved.variants {
+      every platform in variant.platforms {
+        ledger.expected(SnapshotId { test: saved.test, name: saved.name }, platform) is some(text)
+          and text == variant.lines.join("\n")
+      }
+    }
+  })
+    and every id: SnapshotId, platform: Text {
+      if ledger.expected(id, platform) is some(text) { lists(file.snapshots, id, platform, text) }
+    }
 }

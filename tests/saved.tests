@@ -57,6 +57,12 @@ test "awkward texts read back" {
   expect Ledger.from_json(ledger.to_json()) == ledger
 }
 
+test "a text that only looks like an escape reads back" {
+  text = each(`\ud83d`, `\\ud83d`, `\ud83d\ude00`, "\u{1f600}", "\u{fffd}", `\n`, `\`)
+  ledger = Ledger.of([approved(text, text, text)])
+  expect Ledger.from_json(ledger.to_json()) == ledger
+}
+
 test "any ledger reads back, and its file doesn't depend on order" (
   entries: List<(SnapshotId, List<(Text, Text)>)>,
 ) {
@@ -95,4 +101,12 @@ test "a bad merge that gives a platform two texts is refused" {
     platform: "mac",
     ..,
   }
+}
+
+test "a file is refused if reading it would drop or alter a text" {
+  damaged =
+    each(file.replace(`"lines": [`, `"lines": ["lost"], "lines": [`), file.replace("a/b", `\ud83d`))
+
+  expect Ledger.from_json(damaged) fails json.Error { .. }
+  expect Ledger.from_json(file.bytes.replace("a/b", [0xff])) fails json.Error { .. }
 }
