@@ -94,6 +94,9 @@ These hold for every ledger and run, for calls that return.
   finished. A review is refused only for conflicting outputs.
 - The groups hold all the new, changed and obsolete snapshots and no others, with the ledger's and
   the run's exact texts. `without` leaves out just those that it's given.
+- No snapshot is in two groups, no two groups have the same pattern, and larger groups come first.
+- `is_clean` is true exactly when nothing is new, changed or obsolete, and `marked` lists just the
+  snapshots that have a mark.
 - Accepting gives the group's snapshots the reviewed texts, and changes no other snapshot. Every
   platform that wasn't reviewed or named expects exactly what it did, and a named one changes only
   as described above. An acceptance is refused exactly when it's stale.
@@ -106,11 +109,10 @@ These hold for every ledger and run, for calls that return.
   indenting the file adds no escape for half a surrogate pair, is checked on every save.
 
 ## What's only tested
-- Which changes share a group, that none is in two, and that a group's replacements account for
-  every difference in it.
+- Which changes share a group, and that a group's replacements account for every difference in it.
 - That lines which keep their indentation and their words are compared by position.
 - The saved file's layout, and how a file that's been cut short, merged or edited is read or refused.
-- The reports, the order of results, that equal texts share a variant, `marked` and `is_clean`.
+- The reports, that equal texts share a variant, and the order of names and of equal-sized groups.
 - Speed: reviewing ten thousand changed snapshots of a kilobyte each takes under a second.
 
 Some indexes and sums are checked at run time, and would panic if the package had a bug.

@@ -55,6 +55,10 @@ internal fn gather(ledger: Ledger, platform: Str, changes: Map<SnapshotId, Chang
     group.platform == platform and every id, change in group.changes { changes.get(id) == change }
   }
 
+  claim are_apart(result)
+  claim every group in result { not group.changes.is_empty() }
+  claim is_largest_first(result)
+
   var alike = Map<Pattern, Map<SnapshotId, Change>>()
   for id, change in changes {
     invariant every done, _ in changes {
@@ -62,13 +66,21 @@ internal fn gather(ledger: Ledger, platform: Str, changes: Map<SnapshotId, Chang
     }
 
     invariant every _, members in alike {
-      every done, made in members { changes.get(done) == made }
+      not members.is_empty()
+        and every done, made in members { changes.get(done) == made and not _rest.has(done) }
+    }
+
+    invariant every pattern, members in alike {
+      every other, other_members in alike {
+        other == pattern or every done, _ in members { not other_members.has(done) }
+      }
     }
 
     alike.get_or_insert(pattern_of(ledger, id, change), Map())[id] = change
   }
 
   var groups = alike.map((pattern, members) => Group { platform, pattern, changes: members })
+  prove are_apart(groups)
   groups.sort_by(group => -group.changes.size)
   groups
 }
@@ -86,4 +98,19 @@ fn pattern_of_new(variants: [Variant], text: Str) -> Pattern {
     else variants.first()
     else return :new(text)
   :ported(from: model.platforms[0], replacements: replacements.between(model.text, text))
+}
+
+// Whether no two of the groups have the same pattern, or a snapshot in common.
+internal spec fn are_apart(groups: [Group]) -> Bool {
+  every i, group in groups {
+    every j, other in groups {
+      i == j
+        or (group.pattern != other.pattern
+          and every id, _ in group.changes { not other.changes.has(id) })
+    }
+  }
+}
+
+internal spec fn is_largest_first(groups: [Group]) -> Bool {
+  every i in 1..groups.size { groups[i - 1].changes.size >= groups[i].changes.size }
 }

@@ -69,6 +69,15 @@ pub fn Review.of(ledger: Ledger, run: Run) -> Review fails ConflictingOutputs {
     }
   }
 
+  // No snapshot is in two groups, and changes with the same pattern are never split up.
+  claim if succeeds { groups.are_apart(result.groups) }
+  claim if succeeds { groups.is_largest_first(result.groups) }
+
+  // A run passes exactly when nothing in it needs review.
+  claim if succeeds {
+    result.is_clean() == every _, status in result.statuses { status is :matching | :unchecked }
+  }
+
   outputs = outputs_by_id(run.outputs)
   finished = Set.of(run.finished)
 
@@ -91,11 +100,20 @@ pub fn Review.of(ledger: Ledger, run: Run) -> Review fails ConflictingOutputs {
     if status.needs_review { changes[id] = Change { before, after } }
   }
 
-  Review { platform: run.platform, statuses, groups: groups.gather(ledger, run.platform, changes) }
+  gathered = groups.gather(ledger, run.platform, changes)
+
+  // Any one member of a group shows that the run isn't clean.
+  prove if gathered.first() is some(group) {
+    statuses.get(group.changes.key_at(0)) is some(:new | :changed | :obsolete)
+  }
+
+  Review { platform: run.platform, statuses, groups: gathered }
 }
 
 // Lists the snapshots that have a status, in order.
 pub fn Review.marked(self, status: Status) -> List<SnapshotId> {
+  claim every id: SnapshotId { result.has(id) == (@statuses.get(id) == status) }
+
   @statuses.filter_map((id, given) => if given == status { id } else { none })
 }
 
