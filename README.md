@@ -100,8 +100,9 @@ These hold for every ledger and run, for calls that return.
 - Accepting gives the group's snapshots the reviewed texts, and changes no other snapshot. Every
   platform that wasn't reviewed or named expects exactly what it did, and a named one changes only
   as described above. An acceptance is refused exactly when it's stale.
-- Even if you accept every group, a snapshot that an unfinished test didn't produce is kept as it
-  was, on every platform.
+- Accepting all of a review's groups in order is never refused as stale. Every output is then the
+  approved text, and the obsolete snapshots are gone. Even so, a snapshot that an unfinished test
+  didn't produce is kept as it was, on every platform.
 - `Ledger.of` holds exactly the snapshots that it's given. `ids` lists just the snapshots that
   have a text, and `variants` lists every platform that has one, with that text.
 - `from_json` accepts whatever `to_json` returns, and gives an equal ledger, with every text exactly

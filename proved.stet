@@ -1,10 +1,27 @@
 // Laws about several calls. This file is only here for its proofs, and the package's users can't
 // import it.
-import ./approvals { Ledger, Review, Run, SnapshotId }
+import ./approvals { Ledger, Review, Run, SnapshotId, StaleReview }
 import ./core/ledger { equal_by_texts }
 
-// Even a caller who accepts every group unread can't harm what the run had no say in.
+// A caller who accepts every group unread approves the whole run, but can't harm what the run had
+// no say in.
 pub fn accept_everything(ledger: Ledger, run: Run, also_for: [Text]) -> Ledger {
+  // Accepting one group never makes another of the same review stale.
+  claim never fails StaleReview
+
+  // Every output is then the approved text, and a finished test has no other snapshots here.
+  claim if succeeds {
+    every output in run.outputs { result.expected(output.id, run.platform) == output.text }
+  }
+
+  claim if succeeds {
+    every id: SnapshotId {
+      if run.finished.has(id.test) and not run.outputs.any(output => output.id == id) {
+        result.expected(id, run.platform) is none
+      }
+    }
+  }
+
   // A snapshot that a skipped or stopped test didn't produce is kept as it was, on every platform.
   claim if succeeds {
     every id: SnapshotId, platform: Text {
@@ -23,7 +40,44 @@ pub fn accept_everything(ledger: Ledger, run: Run, also_for: [Text]) -> Ledger {
   }
 
   var updated = ledger
-  for group in Review.of(ledger, run).groups { updated = updated.accept(group, also_for) }
+  review = Review.of(ledger, run)
+  groups = review.groups
+  for at, group in groups {
+    invariant every done in groups[..at] {
+      every id, change in done.changes { updated.expected(id, run.platform) == change.after }
+    }
+
+    invariant every id: SnapshotId {
+      updated.expected(id, run.platform) == ledger.expected(id, run.platform)
+        or any done in groups[..at] { done.changes.has(id) }
+    }
+
+    updated = updated.accept(group, also_for)
+  }
+
+  prove every output in run.outputs {
+    updated.expected(output.id, run.platform) == output.text
+  } by {
+    prove review.statuses.get(output.id) is some(:matching | :new | :changed)
+    prove every group in groups {
+      if group.changes.get(output.id) is some(change) { change.after == output.text }
+    }
+
+    cases review.statuses.get(output.id) == :matching
+  }
+
+  prove every id: SnapshotId {
+    if run.finished.has(id.test) and not run.outputs.any(output => output.id == id) {
+      updated.expected(id, run.platform) is none
+    }
+  } by {
+    prove review.statuses.get(id) is none | some(:obsolete)
+    prove every group in groups {
+      if group.changes.get(id) is some(change) { change.after is none }
+    }
+
+    cases review.statuses.has(id)
+  }
 
   updated
 }
