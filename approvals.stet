@@ -4,9 +4,9 @@
 
 pub module
 
+import ./core/comparison
 import ./core/groups
 import ./core/ledger
-import ./core/replacements
 import ./core/review
 
 pub type SnapshotId = ledger.SnapshotId
@@ -25,4 +25,4 @@ pub type ConflictingOutputs = review.ConflictingOutputs
 pub type Group = groups.Group
 pub type Pattern = groups.Pattern
 pub type Change = groups.Change
-pub type Replacement = replacements.Replacement
+pub type Replacement = comparison.Replacement

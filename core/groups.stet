@@ -1,7 +1,8 @@
 // Gathers the changes that are alike, so that they can be reviewed and accepted together.
 
 import ./ledger { Ledger, SnapshotId, Variant }
-import ./replacements { Replacement }
+import ./comparison { Replacement }
+import ./replacements
 import ./report
 
 // What accepting would do to one snapshot. `before` is none if it's new, and `after` is none if

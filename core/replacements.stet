@@ -2,43 +2,44 @@
 
 import diff
 import unicode
-
-// Either side is empty for a plain insertion or deletion.
-pub data Replacement { removed: Text, added: Text }
-
-pub Replacement is Ordered
+import ./comparison { Comparison, Replacement, accounts_for }
 
 // Lists the different replacements that turn `before` into `after`, in order. It leaves out where
 // and how often each is made, since those vary among the texts that one formatting change touches.
 pub fn between(before: Str, after: Str) -> List<Replacement> {
+  claim accounts_for(result, before, after)
+
   old_lines = lines_with_endings(before)
   new_lines = lines_with_endings(after)
-  var found = Set<Replacement>()
-  if pair_by_position(old_lines, new_lines) is some(pairs) {
-    for (old_line, new_line) in pairs { compare_words(edit found, old_line, new_line) }
+  var found = Comparison.new()
+  if can_pair_by_position(old_lines, new_lines) {
+    compare_by_position(edit found, old_lines, new_lines)
   } else {
-    line_up_and_compare(edit found, old_lines, new_lines)
+    (head, tail) = count_equal_ends(old_lines, new_lines)
+    compare_by_position(edit found, old_lines[..head], new_lines[..head])
+    old_end = old_lines.size - tail
+    new_end = new_lines.size - tail
+    line_up_and_compare(edit found, old_lines[head..old_end], new_lines[head..new_end])
+    compare_by_position(edit found, old_lines[old_end..], new_lines[new_end..])
   }
 
-  found.into_list().sorted()
+  found.finish()
 }
 
-// Pairs each line with the one in its position, if they all keep their indentation and their words.
-// A line diff would go wrong there, since a `}` that gains a comma looks like some other `},`.
-fn pair_by_position(before: [Str], after: [Str]) -> List<(Str, Str)>? {
+// Whether each line keeps the indentation and the words of the one in its position. A line diff
+// would go wrong there, since a `}` that gains a comma looks like some other `},`.
+fn can_pair_by_position(before: [Str], after: [Str]) -> Bool {
   // A last line that's only a mark, with no ending, comes from an empty line or becomes one.
-  if before.size != after.size and count_endings(before) != count_endings(after) { return none }
+  if before.size != after.size and count_endings(before) != count_endings(after) { return false }
 
-  var pairs = List<(Str, Str)>()
   for at in 0..max(before.size, after.size) {
-    old_line = before.get(at) else ""
-    new_line = after.get(at) else ""
-    if not keeps_indentation_and_words(old_line, new_line) { return none }
-    pairs.push((old_line, new_line))
+    if not keeps_indentation_and_words(line_at(before, at), line_at(after, at)) { return false }
   }
 
-  pairs
+  true
 }
+
+fn line_at(lines: [Str], at: Int) -> Str { lines.get(at) else "" }
 
 fn count_endings(lines: [Str]) -> Int { lines.count(line => line.ends_with("\n")) }
 
@@ -76,32 +77,52 @@ fn is_accent(char: Char) -> Bool {
   unicode.category(char) is :nonspacing_mark | :spacing_mark | :enclosing_mark
 }
 
-// Works out which lines were kept, removed and added, and compares those that correspond.
-fn line_up_and_compare(edit found: Set<Replacement>, before: [Str], after: [Str]) {
-  (old_lines, new_lines) = without_equal_ends(before, after)
-  var removed = List<Str>(), added = List<Str>()
+fn compare_by_position(edit found: Comparison, before: [Str], after: [Str]) {
+  claim has_gained(found, old found, joined(before), joined(after))
+
+  for at in 0..max(before.size, after.size) {
+    invariant has_gained(
+      found,
+      old found,
+      joined(before[..min(at, before.size)]),
+      joined(after[..min(at, after.size)]),
+    )
+
+    compare_words(edit found, line_at(before, at), line_at(after, at))
+  }
+}
+
+// Works out which lines were kept, and compares the blocks between them.
+fn line_up_and_compare(edit found: Comparison, before: [Str], after: [Str]) {
+  claim has_gained(found, old found, joined(before), joined(after))
+
+  var old_next = 0, new_next = 0
 
   // Lines are lined up without their outer spaces. Otherwise a change of indentation would pair a
   // closing brace with one from another depth.
-  for change in diff.items(old_lines.map(line => line.trim()), new_lines.map(line => line.trim())) {
-    match change {
-      :removed(old_at) => removed.push(old_lines[old_at])
-      :added(new_at) => added.push(new_lines[new_at])
-      :same(old_at, new_at) => {
-        compare_blocks(edit found, removed, added)
-        removed.clear()
-        added.clear()
-        compare_words(edit found, old_lines[old_at], new_lines[new_at])
-      }
+  for change in diff.items(before.map(line => line.trim()), after.map(line => line.trim())) {
+    invariant 0 <= old_next <= before.size and 0 <= new_next <= after.size
+    invariant has_gained(found, old found, joined(before[..old_next]), joined(after[..new_next]))
+
+    :same(old_at, new_at) = change else continue
+    if not (old_next <= old_at < before.size and new_next <= new_at < after.size) {
+      panic("diff.items gave a line that's out of order")
     }
+
+    compare_blocks(edit found, before[old_next..old_at], after[new_next..new_at])
+    compare_words(edit found, before[old_at], after[new_at])
+    old_next = old_at + 1
+    new_next = new_at + 1
   }
 
-  compare_blocks(edit found, removed, added)
+  compare_blocks(edit found, before[old_next..], after[new_next..])
 }
 
-// Sets aside the first and last lines that are exactly equal, so that none of them is lined up with
-// a line that only looks like it once it's trimmed.
-fn without_equal_ends(before: [Str], after: [Str]) -> ([Str], [Str]) {
+// Counts the first and last lines that are exactly equal. They're set aside, so that none of them
+// is lined up with a line that only looks like it once it's trimmed.
+fn count_equal_ends(before: [Str], after: [Str]) -> (Size, Size) {
+  claim result.0 + result.1 <= min(before.size, after.size)
+
   shortest = min(before.size, after.size)
   var head = 0, tail = 0
   while head < shortest and before[head] == after[head] { head += 1 }
@@ -109,35 +130,68 @@ fn without_equal_ends(before: [Str], after: [Str]) -> ([Str], [Str]) {
     tail += 1
   }
 
-  (before[head..before.size - tail], after[head..after.size - tail])
+  (head, tail)
 }
 
 // Compares line by line where it can, since a word diff gets coarse when it has many changes.
-fn compare_blocks(edit found: Set<Replacement>, removed: [Str], added: [Str]) {
+fn compare_blocks(edit found: Comparison, removed: [Str], added: [Str]) {
+  claim has_gained(found, old found, joined(removed), joined(added))
+
   if removed.size == added.size {
-    for at, line in removed { compare_words(edit found, line, added[at]) }
+    compare_by_position(edit found, removed, added)
   } else {
+    proof join_is_joined(removed)
+    proof join_is_joined(added)
     compare_words(edit found, removed.join(""), added.join(""))
   }
 }
 
-fn compare_words(edit found: Set<Replacement>, before: Str, after: Str) {
-  if before == after { return }
+// The word diff isn't proved, so each of its segments is checked against the texts.
+fn compare_words(edit found: Comparison, before: Str, after: Str) {
+  claim has_gained(found, old found, before, after)
 
-  segments = diff.words(before, after)
-  for stretch in segments.split_where(segment => segment.kind == :same) {
-    if stretch.is_empty() { continue }
-    found.add(Replacement { removed: text_of(stretch, :removed), added: text_of(stretch, :added) })
+  if before == after { return found.keep(before) }
+
+  var old_rest = before, new_rest = after, removed = "", added = ""
+  for segment in diff.words(before, after) {
+    invariant found.before() + removed + old_rest == (old found).before() + before
+    invariant found.after() + added + new_rest == (old found).after() + after
+
+    if segment.kind != :added {
+      old_rest = old_rest.strip_prefix(segment.text) else bad_word_diff()
+    }
+
+    if segment.kind != :removed {
+      new_rest = new_rest.strip_prefix(segment.text) else bad_word_diff()
+    }
+
+    match segment.kind {
+      :removed => removed.add(segment.text)
+      :added => added.add(segment.text)
+      :same | :collapsed => {
+        found.replace(removed, added)
+        found.keep(segment.text)
+        removed.clear()
+        added.clear()
+      }
+    }
   }
+
+  if not (old_rest.is_empty() and new_rest.is_empty()) { bad_word_diff() }
+  found.replace(removed, added)
 }
 
-fn text_of(segments: [diff.Segment], kind: diff.ChangeKind) -> Text {
-  segments.filter(segment => segment.kind == kind).map(segment => segment.text).join("")
+fn bad_word_diff() -> never {
+  panic("the segments from diff.words don't make up the texts")
 }
 
 fn lines_with_endings(text: Str) -> List<Str> {
+  claim joined(result) == text
+
   var lines = List<Str>(), start = 0
   for at, byte in text.bytes {
+    invariant 0 <= start <= at and joined(lines) == text.bytes[..start]
+
     if byte == '\n' {
       lines.push(text[start..at + 1])
       start = at + 1
@@ -147,3 +201,14 @@ fn lines_with_endings(text: Str) -> List<Str> {
   if start < text.size { lines.push(text[start..]) }
   lines
 }
+
+// The claims above are written in these terms.
+
+spec fn joined(lines: [Str]) -> [u8] { lines.flat_map(line => line.bytes) }
+
+// Whether just these two texts have been compared since `earlier`.
+spec fn has_gained(found: Comparison, earlier: Comparison, before: [u8], after: [u8]) -> Bool {
+  found.before() == earlier.before() + before and found.after() == earlier.after() + after
+}
+
+proof fn join_is_joined(lines: [Str]) { claim lines.join("") == joined(lines) }

@@ -3,7 +3,7 @@
 
 import diff
 import ./groups { Group }
-import ./replacements { Replacement }
+import ./comparison { Replacement }
 import ./review { Review, Status }
 
 const context_lines = 2
