@@ -94,6 +94,12 @@ These hold for every ledger and run, for calls that return.
   finished. A review is refused only for conflicting outputs.
 - The groups hold all the new, changed and obsolete snapshots and no others, with the ledger's and
   the run's exact texts. `without` leaves out just those that it's given.
+- No difference hides in a group. Each changed snapshot is its approved text with every listed
+  replacement made at least once, and every other byte kept. A ported one is that of the text which
+  the named platform had at the review. A `:new` one has the group's text, and no platform had any.
+  So whatever a group's acceptance changes, on any platform, it changes as the pattern says. Stet's
+  word and item diffs aren't proved, so their answers are checked on every call, and a wrong one
+  panics.
 - No snapshot is in two groups, no two groups have the same pattern, and larger groups come first.
 - `is_clean` is true exactly when nothing is new, changed or obsolete, and `marked` lists just the
   snapshots that have a mark.
@@ -110,7 +116,8 @@ These hold for every ledger and run, for calls that return.
   indenting the file adds no escape for half a surrogate pair, is checked on every save.
 
 ## What's only tested
-- Which changes share a group, and that a group's replacements account for every difference in it.
+- Which changes share a group, that their replacements are small, and which of several platforms a
+  ported snapshot is compared with.
 - That lines which keep their indentation and their words are compared by position.
 - The saved file's layout, and how a file that's been cut short, merged or edited is read or refused.
 - The reports, that equal texts share a variant, and the order of names and of equal-sized groups.

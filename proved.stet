@@ -1,6 +1,7 @@
 // Laws about several calls. This file is only here for its proofs, and the package's users can't
 // import it.
-import ./approvals { Ledger, Review, Run, SnapshotId, StaleReview }
+import ./approvals { Ledger, Pattern, Review, Run, SnapshotId, StaleReview }
+import ./core/comparison { accounts_for }
 import ./core/ledger { equal_by_texts }
 
 // A caller who accepts every group unread approves the whole run, but can't harm what the run had
@@ -80,6 +81,40 @@ pub fn accept_everything(ledger: Ledger, run: Run, also_for: [Text]) -> Ledger {
   }
 
   updated
+}
+
+// A reviewer reads only a group's pattern, leaves some snapshots out, and accepts the rest into a
+// ledger that may have changed since the review.
+pub fn accept_by_pattern(
+  reviewed: Ledger,
+  run: Run,
+  pick: Size,
+  left_out: [SnapshotId],
+  current: Ledger,
+  also_for: [Text],
+) -> (Pattern, Ledger)? {
+  // On any platform, a text is either as it was or has changed just as the pattern said.
+  claim if succeeds and result is some((pattern, updated)) {
+    every id: SnapshotId, platform: Text {
+      had = current.expected(id, platform)
+      now = updated.expected(id, platform)
+      now == had
+        or (not left_out.has(id) and match pattern {
+          :changed(made) =>
+            had is some(before) and now is some(after) and accounts_for(made, before, after)
+          :new(text) => had is none and now == text
+          :ported(from, made) => had is none
+            and reviewed.expected(id, from) is some(model)
+            and now is some(after)
+            and accounts_for(made, model, after)
+          :obsolete => now is none and platform == run.platform and run.finished.has(id.test)
+        })
+    }
+  }
+
+  review = Review.of(reviewed, run)
+  group = (try review.groups.get(pick)).without(left_out)
+  (group.pattern, current.accept(group, also_for))
 }
 
 // A saved ledger is never refused, and reads back with every text exactly as it was.

@@ -25,6 +25,24 @@ spec fn is_shown_by(cuts: Cuts, made: [Replacement], before: [u8], after: [u8]) 
     }
 }
 
+// A group that lists no replacements really has the same texts.
+pub proof fn nothing_listed_means_equal(before: [u8], after: [u8]) {
+  require accounts_for([], before, after)
+  claim before == after
+}
+
+// No byte appears or vanishes unless a replacement has it.
+pub proof fn every_new_or_lost_byte_is_listed(made: [Replacement], before: [u8], after: [u8]) {
+  require accounts_for(made, before, after)
+  claim every byte in after {
+    before.has(byte) or any replacement in made { replacement.added.bytes.has(byte) }
+  }
+
+  claim every byte in before {
+    after.has(byte) or any replacement in made { replacement.removed.bytes.has(byte) }
+  }
+}
+
 // The starts of two texts, as far as they've been compared.
 pub type Comparison { found: Set<Replacement>, pieces: ProofOnly<List<Replacement>> }
   claim every piece in @pieces { piece.removed == piece.added or @found.has(piece) }

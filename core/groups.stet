@@ -1,7 +1,7 @@
 // Gathers the changes that are alike, so that they can be reviewed and accepted together.
 
 import ./ledger { Ledger, SnapshotId, Variant }
-import ./comparison { Replacement }
+import ./comparison { Replacement, accounts_for }
 import ./replacements
 import ./report
 
@@ -56,6 +56,10 @@ internal fn gather(ledger: Ledger, platform: Str, changes: Map<SnapshotId, Chang
     group.platform == platform and every id, change in group.changes { changes.get(id) == change }
   }
 
+  claim every group in result {
+    every id, change in group.changes { is_true_of(group.pattern, ledger, id, change) }
+  }
+
   claim are_apart(result)
   claim every group in result { not group.changes.is_empty() }
   claim is_largest_first(result)
@@ -69,6 +73,10 @@ internal fn gather(ledger: Ledger, platform: Str, changes: Map<SnapshotId, Chang
     invariant every _, members in alike {
       not members.is_empty()
         and every done, made in members { changes.get(done) == made and not _rest.has(done) }
+    }
+
+    invariant every pattern, members in alike {
+      every done, made in members { is_true_of(pattern, ledger, done, made) }
     }
 
     invariant every pattern, members in alike {
@@ -87,6 +95,8 @@ internal fn gather(ledger: Ledger, platform: Str, changes: Map<SnapshotId, Chang
 }
 
 fn pattern_of(ledger: Ledger, id: SnapshotId, change: Change) -> Pattern {
+  claim is_true_of(result, ledger, id, change)
+
   after = change.after else return :obsolete
   before = change.before else return pattern_of_new(ledger.variants(id), after)
   :changed(replacements.between(before, after))
@@ -99,6 +109,26 @@ fn pattern_of_new(variants: [Variant], text: Str) -> Pattern {
     else variants.first()
     else return :new(text)
   :ported(from: model.platforms[0], replacements: replacements.between(model.text, text))
+}
+
+// Whether a pattern tells the whole of one snapshot's change.
+internal spec fn is_true_of(
+  pattern: Pattern,
+  ledger: Ledger,
+  id: SnapshotId,
+  change: Change,
+) -> Bool {
+  after = change.after else return pattern is :obsolete
+  match pattern {
+    :changed(made) => change.before is some(before) and accounts_for(made, before, after)
+    :new(text) => change.before is none
+      and after == text
+      and every platform: Text { ledger.expected(id, platform) is none }
+    :ported(from, made) => change.before is none
+      and ledger.expected(id, from) is some(model)
+      and accounts_for(made, model, after)
+    :obsolete => false
+  }
 }
 
 // Whether no two of the groups have the same pattern, or a snapshot in common.

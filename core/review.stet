@@ -69,6 +69,13 @@ pub fn Review.of(ledger: Ledger, run: Run) -> Review fails ConflictingOutputs {
     }
   }
 
+  // No difference hides in a group.
+  claim if succeeds {
+    every group in result.groups {
+      every id, change in group.changes { groups.is_true_of(group.pattern, ledger, id, change) }
+    }
+  }
+
   // No snapshot is in two groups, and changes with the same pattern are never split up.
   claim if succeeds { groups.are_apart(result.groups) }
   claim if succeeds { groups.is_largest_first(result.groups) }
