@@ -114,6 +114,9 @@ These hold for every ledger and run, for calls that return.
 - `from_json` accepts whatever `to_json` returns, and gives an equal ledger, with every text exactly
   as it was. This rests on the claims of Stet's JSON library. One fact that those leave out, that
   indenting the file adds no escape for half a surrogate pair, is checked on every save.
+- No index or sum in the package can fail. Its only panics are the checks on the diff and JSON
+  libraries that are named above. This doesn't cover the code inside Stet's libraries, running out
+  of memory, or the demo.
 
 ## What's only tested
 - Which changes share a group, that their replacements are small, and which of several platforms a
@@ -122,5 +125,3 @@ These hold for every ledger and run, for calls that return.
 - The saved file's layout, and how a file that's been cut short, merged or edited is read or refused.
 - The reports, that equal texts share a variant, and the order of names and of equal-sized groups.
 - Speed: reviewing ten thousand changed snapshots of a kilobyte each takes under a second.
-
-Some indexes and sums are checked at run time, and would panic if the package had a bug.

@@ -4,6 +4,9 @@
 
 pub module
 
+// A panic would lose a whole test run's review, so each index and sum has to be proved.
+must only panic explicitly
+
 import ./core/comparison
 import ./core/groups
 import ./core/ledger

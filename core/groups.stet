@@ -105,6 +105,8 @@ fn pattern_of(ledger: Ledger, id: SnapshotId, change: Change) -> Pattern {
 // Comparing with another platform's text keeps the first run on a platform from making a group for
 // every snapshot.
 fn pattern_of_new(variants: [Variant], text: Str) -> Pattern {
+  proved require every variant in variants { not variant.platforms.is_empty() }
+
   model = variants.first_where(variant => variant.text == text)
     else variants.first()
     else return :new(text)

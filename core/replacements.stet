@@ -49,6 +49,8 @@ fn keeps_indentation_and_words(before: Str, after: Str) -> Bool {
 
   var old_rest = before, new_rest = after
   loop {
+    decreases old_rest.size
+
     old_word = next_word(edit old_rest)
     if old_word != next_word(edit new_rest) { return false }
     if old_word.is_empty() { return true }
@@ -62,6 +64,8 @@ fn indentation(line: Str) -> Str {
 // Moves past the next word, and returns it, or "" if there's none. A word is a run of letters,
 // digits and underscores, with their accents.
 fn next_word(edit rest: Str) -> Str {
+  claim rest.size + result.size <= old rest.size
+
   (_, from_word) = unicode.split_prefix_where(rest, char => not starts_word(char))
   (word, after_word) =
     unicode.split_prefix_where(from_word, char => starts_word(char) or is_accent(char))
