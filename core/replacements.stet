@@ -26,17 +26,38 @@ pub fn between(before: Str, after: Str) -> List<Replacement> {
   found.finish()
 }
 
-// Whether each line keeps the indentation and the words of the one in its position. A line diff
-// would go wrong there, since a `}` that gains a comma looks like some other `},`.
+// Whether only punctuation and line endings differ. A line diff would go wrong there, since a `}`
+// that gains a comma looks like some other `},`.
 fn can_pair_by_position(before: [Str], after: [Str]) -> Bool {
   // A last line that's only a mark, with no ending, comes from an empty line or becomes one.
   if before.size != after.size and count_endings(before) != count_endings(after) { return false }
 
   for at in 0..max(before.size, after.size) {
-    if not keeps_indentation_and_words(line_at(before, at), line_at(after, at)) { return false }
+    if not keeps_indentation_and_words(line_at(before, at), line_at(after, at)) {
+      // On a blank line, a mark that starts with a space looks like a change of indentation.
+      return only_gains_one_mark(before, after) or only_gains_one_mark(after, before)
+    }
   }
 
   true
+}
+
+// Whether the lines that differ all have the same punctuation added at their ends.
+fn only_gains_one_mark(before: [Str], after: [Str]) -> Bool {
+  var mark = ""[..]
+  for at in 0..max(before.size, after.size) {
+    gained = added_at_end(line_at(before, at), line_at(after, at)) else return false
+    if mark.is_empty() { mark = gained }
+    if not gained.is_empty() and gained != mark { return false }
+  }
+
+  next_word(edit mark).is_empty()
+}
+
+// Returns what a line has gained just before its ending, or none if it changed in some other way.
+fn added_at_end(before: Str, after: Str) -> Str? {
+  content = before.strip_suffix("\r\n") else before.trim_suffix("\n")
+  (try after.strip_prefix(content)).strip_suffix(before[content.size..])
 }
 
 fn line_at(lines: [Str], at: Int) -> Str { lines.get(at) else "" }

@@ -148,6 +148,35 @@ test "a mark may be all that a last line has" {
     == [:changed([replacing(",", "")])]
 }
 
+test "a mark that starts with a space may be all that a line has" {
+  review = review_of([
+    ("a", "x\n", "x ;\n"),
+    ("b", "x\n\n\ny\n", "x\n ;\n\ny ;\n"),
+    ("c", "\n\n", " ;\n\n ;"),
+  ])
+  expect patterns(review) == [:changed([replacing("", " ;")])]
+}
+
+test "any mark on any of three short lines is the only replacement" {
+  mark = each(",", "'", "},", "...", " ", "\t", " \\", " //", "。")
+  ending = each("\n", "\r\n")
+  starts: List<Text> = ["", "  ", "1", "  }", mark]
+  for picks in 0..starts.size.pow(3) {
+    lines = List.filled_by(3, at => starts[picks / starts.size.pow(at) % starts.size])
+    unmarked = lines.join(ending)
+    for chosen in 1..8 {
+      marked = List.filled_by(3, at => lines[at] + mark.repeat((chosen >> at) & 1)).join(ending)
+      expect replacements_between(unmarked, marked) == Set.of([replacing("", mark)])
+      expect replacements_between(marked, unmarked) == Set.of([replacing(mark, "")])
+    }
+  }
+}
+
+test "an empty line that moves past a brace isn't taken for a mark" {
+  review = review_of([("a", "x\n\n  }\n", "x\n  }\n\n"), ("b", "y\n\n    }\n", "y\n    }\n\n")])
+  expect tests_by_group(review) == [["a", "b"]]
+}
+
 test "a last line may gain or lose its ending as the punctuation changes" {
   expect patterns(review_of([("b", nested.trim(), nested_with_commas)]))
     == [:changed([replacing("", "\n"), replacing("", ",")])]
