@@ -1,4 +1,7 @@
-import approvals { Ledger, Review, Run }
+import approvals {
+  ConflictingOutputs, ConflictingSnapshots, Ledger, Output, Replacement, Review, Run, Snapshot,
+  StaleReview,
+}
 import ./helpers { approved, id, only_group, output, review_of, run_on }
 
 test "the summary counts every status" {
@@ -81,4 +84,91 @@ test "no name or text puts a control character in a report" (
 test "a group with everything left out still has a report" {
   group = only_group(Ledger.new(), run_on("linux", [output("a", "text")]))
   expect group.without([id("a")]).report() == "0 new\nSnapshots:"
+}
+
+// These are the pieces that a report's quoting could mix up.
+table Piece | text: Str {
+  letter    | "n"
+  backslash | `\`
+  quote     | `"`
+  line_feed | "\n"
+  carriage  | "\r"
+  tab       | "\t"
+  escape    | "\u{1b}"
+  spelled   | `u{1b}`
+  separator | `" with "`
+}
+
+// Reads the quoted text that `rest` starts with, as a person would, and moves past it.
+fn read_quoted(edit rest: Str) -> Text {
+  escapes: List<(Str, Str)> = [
+    (`\\`, `\`),
+    (`\"`, `"`),
+    (`\n`, "\n"),
+    (`\r`, "\r"),
+    (`\t`, "\t"),
+    (`\u{1b}`, "\u{1b}"),
+  ]
+
+  rest = rest.strip_prefix(`"`) else panic("expected a quote")
+  var text = ""
+  while not rest.starts_with(`"`) {
+    (written, meant) =
+      escapes.first_where(((escape, _)) => rest.starts_with(escape)) else (rest[..1], rest[..1])
+    text.add(meant)
+    rest = rest[written.size..]
+  }
+
+  rest = rest[1..]
+  text
+}
+
+fn replacements_in(report: Str) -> List<Replacement> {
+  var listed = List<Replacement>()
+  for line in report.lines()[1..] {
+    var rest = line.strip_prefix("  ") else break
+    removed = read_quoted(edit rest)
+    rest = rest.strip_prefix(" with ") else panic("expected two texts")
+    listed.push(Replacement { removed, added: read_quoted(edit rest) })
+    expect rest.is_empty()
+  }
+
+  listed
+}
+
+test "a report's replacements read back as exactly the group's" (
+  lines: List<(List<Piece>, List<Piece>)>,
+) {
+  var before = "first: 1\n", after = "first: 2\n"
+  for at, (was, now) in lines {
+    before.add("line {at} " + was.map(piece => piece.text).join("") + "\n")
+    after.add("line {at} " + now.map(piece => piece.text).join("") + "\n")
+  }
+
+  ledger = Ledger.of([approved("a", "linux", before)])
+  group = only_group(ledger, run_on(each("linux", "mac"), [output("a", after)]))
+  :changed(made) | :ported(_, made) = group.pattern else panic("expected replacements")
+  expect replacements_in(group.report()) == made
+}
+
+test "a long report leaves out no replacement and no snapshot" {
+  before = List.filled_by(300, n => "{n}: old{n}\n").join("")
+  ids = List.filled_by(300, n => id("page", n.zero_pad(3)))
+  ledger = Ledger.of(ids.map(page => Snapshot { id: page, platform: "linux", text: before }))
+  outputs = ids.map(page => Output { id: page, text: before.replace("old", "new") })
+
+  report = only_group(ledger, run_on("linux", outputs)).report()
+  expect Set.of(replacements_in(report))
+    == Set.of(List.filled_by(300, n => Replacement { removed: "old{n}", added: "new{n}" }))
+  expect report.ends_with("\nSnapshots:" + ids.map(page => "\n  page / {page.name}").join(""))
+}
+
+test "a refusal names the snapshot and the platform" {
+  title = id("page", "title")
+  expect "{ConflictingSnapshots { id: title, platform: "mac" }}"
+    == "page / title has two different approved texts for mac"
+  expect "{ConflictingOutputs { id: title }}"
+    == "the run has two different outputs for page / title"
+  expect "{StaleReview { id: title, platform: "mac" }}"
+    == "page / title has changed for mac since it was reviewed"
 }
