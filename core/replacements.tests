@@ -1,3 +1,5 @@
+import random
+
 fn replacing(removed: Str, added: Str) -> Replacement { Replacement { removed, added } }
 
 expect between("same\n", "same\n").is_empty()
@@ -82,4 +84,41 @@ test "no difference between two similar texts is left out" (
   longer = after + tail.map(piece => piece.text).join("")
   expect_nothing_hidden(before, longer)
   expect_nothing_hidden(longer, before)
+}
+
+// A wrong answer from the diff library would panic, so these try it where it does unusual things.
+
+test "characters that join their neighbors are compared like any others" {
+  joiners = [
+    "\u{301}",
+    "\u{200d}",
+    "\u{fe0f}",
+    "\u{600}",
+    "\u{94d}",
+    "👍",
+    "\u{1f1fa}",
+    "\r",
+    "\n",
+    "春",
+    "a",
+    " ",
+  ]
+  for left in joiners {
+    for right in joiners {
+      for middle in joiners {
+        expect_nothing_hidden(left + right, left + middle + right)
+        expect_nothing_hidden(left + middle + right, middle + right + left)
+      }
+    }
+  }
+}
+
+test "texts with too many changes for a shortest diff are still compared" (seed: u8) {
+  separator = each(" ", "\n")
+  var rng = random.new(seed)
+  before = List.filled_by(700, _ => "w{rng.below(300)}").join(separator)
+  after = List.filled_by(800, _ => "w{rng.below(300)}").join(separator)
+  found = between(before, after)
+  expect not found.is_empty()
+  expect found.all(made => before.contains(made.removed) and after.contains(made.added))
 }

@@ -1,5 +1,5 @@
 import approvals { Change, Ledger, Replacement, Review, Run }
-import ./helpers { approved, id, output, review_of, run_on, tests_by_group }
+import ./helpers { approved, id, only_group, output, review_of, run_on, tests_by_group }
 
 test "one formatting change to three hundred different outputs is one group" {
   texts =
@@ -79,4 +79,25 @@ test "the first run on a platform is grouped by how it differs from another plat
     :ported(from: "linux", replacements: []),
     :ported(from: "mac", replacements: []),
   ]
+}
+
+test "a ported snapshot is compared with the first platform by name, unless one has its text" {
+  snapshots = [
+    approved("a", "wasm", "x: 2"),
+    approved("a", "mac", "x: 2"),
+    approved("a", "linux", "x: 1"),
+    approved("a", "bsd", "x: 1"),
+  ]
+
+  ledger = Ledger.of(if each(true, false) { snapshots.reversed() } else { copy snapshots[..] })
+  expect only_group(ledger, run_on("windows", [output("a", "x: 3")])).pattern
+    == :ported(from: "bsd", replacements: [Replacement { removed: "1", added: "3" }])
+  expect only_group(ledger, run_on("windows", [output("a", "x: 2")])).pattern
+    == :ported(from: "mac", replacements: [])
+}
+
+test "changes are alike whatever order they make their replacements in" {
+  review =
+    review_of([("a", "x: on\ny; 1\n", "x: off\ny, 1\n"), ("b", "y; 1\nx: on\n", "y, 1\nx: off\n")])
+  expect tests_by_group(review) == [["a", "b"]]
 }

@@ -253,6 +253,7 @@ test "lines that moved up are an insertion and a deletion, if their words or ind
     "_|__|___|____",
     "abc|a.bc|ab.c|a.b.c",
     "}|\t]|\t\t)|\t\t\t>",
+    "| }| }]| }])",
   )
     .split('|')
     .map(line => line + "\n")
