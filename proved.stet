@@ -63,8 +63,6 @@ pub fn accept_everything(ledger: Ledger, run: Run, also_for: [Text]) -> Ledger {
     prove every group in groups {
       if group.changes.get(output.id) is some(change) { change.after == output.text }
     }
-
-    cases review.statuses.get(output.id) == :matching
   }
 
   prove every id: SnapshotId {
@@ -76,8 +74,6 @@ pub fn accept_everything(ledger: Ledger, run: Run, also_for: [Text]) -> Ledger {
     prove every group in groups {
       if group.changes.get(id) is some(change) { change.after is none }
     }
-
-    cases review.statuses.has(id)
   }
 
   updated

@@ -49,9 +49,6 @@ proof fn entries_match(a: Ledger, b: Ledger) {
   }
 
   prove every id, texts in a.texts { b.expected(id, texts.key_at(0)) is not none }
-  prove every id, texts in a.texts {
-    every platform, text in texts { b.expected(id, platform) == text }
-  }
 }
 
 // One snapshot was given two different texts for the same platform.

@@ -165,6 +165,7 @@ fn compare_blocks(edit found: Comparison, removed: [Str], added: [Str]) {
   if removed.size == added.size {
     compare_by_position(edit found, removed, added)
   } else {
+    // The claim is about the lines, and each block is compared as one text.
     proof join_is_joined(removed)
     proof join_is_joined(added)
     compare_words(edit found, removed.join(""), added.join(""))

@@ -107,6 +107,8 @@ pub fn Review.of(ledger: Ledger, run: Run) -> Review fails ConflictingOutputs {
     if status.needs_review { changes[id] = Change { before, after } }
   }
 
+  // Only an obsolete snapshot is offered with no new text.
+  prove every id, change in changes { change.after is not none or run.finished.has(id.test) }
   gathered = groups.gather(ledger, run.platform, changes)
 
   // Any one member of a group shows that the run isn't clean.

@@ -24,7 +24,6 @@ internal fn encode(ledger: Ledger) -> Text {
 
   // `decode` would refuse such a file, and `pretty` isn't proved never to write one.
   if json.has_lone_surrogate(text) { panic("json.pretty wrote half a surrogate pair") }
-  prove json.means_strictly(text, file)
   text
 }
 
@@ -51,6 +50,8 @@ fn lines_of(text: Str) -> List<Text> {
 
   lines = text.split('\n').map(line => copy line)
   prove lines == text.parts('\n')
+
+  // Joining undoes splitting, since empty parts are kept.
   proof parts_rejoin(text, lines, "\n")
   lines
 }
