@@ -14,6 +14,9 @@
 - **What is punctuation, when lines are compared by position?** All that's neither indentation nor
   a word, so symbols, emoji and the spaces inside a line too. `1,000` to `1000` changes the words,
   and so does removing the only mark between two Chinese characters.
+- **Should a report escape characters that are invisible but harmless to a terminal?** It doesn't. A
+  zero-width or no-break space is in the group's replacements, and is printed as itself, so a reader
+  could miss it. Escaping all such characters would also break up emoji and some scripts.
 
 ## Rules that must always hold
 1. An approved snapshot changes only when I accept a change to it, and then to the text I reviewed.

@@ -90,38 +90,56 @@ among several groups.
 
 ## What's proved
 These hold for every ledger and run, for calls that return.
+
+**Marks**
 - Each snapshot gets the mark in the table above, so none is obsolete unless its test is listed as
   finished. A review is refused only for conflicting outputs.
+- `is_clean` is true exactly when nothing is new, changed or obsolete, and `marked` lists just the
+  snapshots that have the given mark.
+
+**Groups**
 - The groups hold all the new, changed and obsolete snapshots and no others, with the ledger's and
   the run's exact texts. `without` leaves out just those that it's given.
-- No difference hides in a group. Each changed snapshot is its approved text with every listed
-  replacement made at least once, and every other byte kept. A ported one is that of the text which
-  the named platform had at the review. A `:new` one has the group's text, and no platform had any.
-  So whatever a group's acceptance changes, on any platform, it changes as the pattern says. Stet's
-  word and item diffs aren't proved, so their answers are checked on every call, and a wrong one
-  panics.
 - No snapshot is in two groups, no two groups have the same pattern, and larger groups come first.
-- `is_clean` is true exactly when nothing is new, changed or obsolete, and `marked` lists just the
-  snapshots that have a mark.
+- No difference hides from a group's pattern. In a changed group, each output is its approved text
+  with every listed replacement made at least once, and every other byte kept. In a ported group,
+  the same goes for the text that the named platform had at the review. In a new group, each output
+  is the group's text, and no platform had one. This says nothing of where or how often a
+  replacement is made, and it's about `pattern`: printing that in a report is only tested.
+
+**Accepting**
 - Accepting gives the group's snapshots the reviewed texts, and changes no other snapshot. Every
   platform that wasn't reviewed or named expects exactly what it did, and a named one changes only
   as described above. An acceptance is refused exactly when it's stale.
-- Accepting all of a review's groups in order is never refused as stale. Every output is then the
-  approved text, and the obsolete snapshots are gone. Even so, a snapshot that an unfinished test
-  didn't produce is kept as it was, on every platform.
-- `Ledger.of` holds exactly the snapshots that it's given. `ids` lists just the snapshots that
-  have a text, and `variants` lists every platform that has one, with that text.
+- Any text that it changes, on any platform, changes as the group's pattern says, even if the ledger
+  has changed since the review.
+- Accepting all of a review's groups in order, into the ledger that was reviewed, is never refused.
+  Every output is then the approved text, and the obsolete snapshots are gone. Even so, a snapshot
+  that an unfinished test didn't produce is kept as it was, on every platform.
+
+**The ledger**
+- `Ledger.of` holds exactly the snapshots that it's given. `ids` lists just those that have a text,
+  and `variants` lists just the platforms that have one, each with its own text.
 - `from_json` accepts whatever `to_json` returns, and gives an equal ledger, with every text exactly
-  as it was. This rests on the claims of Stet's JSON library. One fact that those leave out, that
-  indenting the file adds no escape for half a surrogate pair, is checked on every save.
-- No index or sum in the package can fail. Its only panics are the checks on the diff and JSON
-  libraries that are named above. This doesn't cover the code inside Stet's libraries, running out
-  of memory, or the demo.
+  as it was. This rests on the claims of Stet's JSON library.
+
+**Panics**
+- No index or sum in the package can fail, and its only panics are the checks below. This doesn't
+  cover the code inside Stet's libraries, running out of memory, or the demo.
+
+## What's checked on every call
+The proofs need three facts that Stet's libraries don't claim. If one were false, the call would
+panic, and not give a wrong answer. That it doesn't happen is only tested.
+- The segments of a word diff make up both texts.
+- The lines that a line diff matches up exist, and are in order.
+- Indenting the saved JSON adds no escape for half a surrogate pair, which `from_json` would refuse.
 
 ## What's only tested
-- Which changes share a group, that their replacements are small, and which of several platforms a
-  ported snapshot is compared with.
-- That lines which keep their indentation and their words are compared by position.
+- Which changes get the same pattern, that their replacements are small, and which of several
+  platforms a ported snapshot is compared with.
+- That lines which keep their indentation and their words are compared by position, and that one
+  mark at the ends of lines is one group.
+- That a report shows every replacement and names every snapshot, and the summary.
 - The saved file's layout, and how a file that's been cut short, merged or edited is read or refused.
-- The reports, that equal texts share a variant, and the order of names and of equal-sized groups.
+- That equal texts share a variant, and the order of names and of equal-sized groups.
 - Speed: reviewing ten thousand changed snapshots of a kilobyte each takes under a second.
