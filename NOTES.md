@@ -39,7 +39,7 @@
 - The empty line after a text's last line feed can gain a mark like any other, so `a\n` and `a\n,`
   are compared by position.
 - A mark may start with a space, as ` \` does. It's still that one replacement on a blank line, where
-  it could be read as indentation. A carriage return is a line ending, and not a mark.
+  it could be read as indentation. A carriage return before a line feed isn't a mark.
 - A line or block with hundreds of changes and few distinct words may be described by larger
   replacements than it needs, which can split a group.
 - A ported snapshot is compared with a platform that has the same text, or else with the first by
