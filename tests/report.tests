@@ -69,6 +69,21 @@ test "an escape sequence is shown and not obeyed" {
   expect review_of([("a", "x", "\u{1b}[2Kx")]).groups[0].report().contains(`+\u{1b}[2Kx`)
 }
 
+test "a zero-width space can't pass for part of a formatting change" {
+  report = review_of([("a", "x: 1\n", "x =\u{200b} 1\n")]).groups[0].report()
+  expect report.contains(`":" with " =\u{200b}"`) and report.contains(`+x =\u{200b} 1`)
+}
+
+test "a replacement's two sides don't look the same" {
+  (before, after, shown) = each(
+    ("1 000", "1\u{a0}000", `" " with "\u{a0}"`),
+    ("text", "\u{feff}text", `"" with "\u{feff}"`),
+    ("caf\u{e9}", "cafe\u{301}", `"café" with "cafe\u{301}"`),
+  )
+
+  expect review_of([("a", before, after)]).groups[0].report().contains(shown)
+}
+
 test "no name or text puts a control character in a report" (
   name: Text,
   platform: Text,
