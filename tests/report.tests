@@ -2,6 +2,7 @@ import approvals {
   ConflictingOutputs, ConflictingSnapshots, Ledger, Output, Replacement, Review, Run, Snapshot,
   StaleReview,
 }
+import unicode
 import ./helpers { approved, id, only_group, output, review_of, run_on }
 
 test "the summary counts every status" {
@@ -112,35 +113,60 @@ table Piece | text: Str {
   escape    | "\u{1b}"
   spelled   | `u{1b}`
   separator | `" with "`
+  no_break  | "\u{a0}"
+  joiner    | "\u{200d}"
+  accent    | "\u{301}"
+  emoji     | "👍"
 }
 
-// Reads the quoted text that `rest` starts with, as a person would, and moves past it.
-fn read_quoted(edit rest: Str) -> Text {
-  escapes: List<(Str, Str)> = [
-    (`\\`, `\`),
-    (`\"`, `"`),
-    (`\n`, "\n"),
-    (`\r`, "\r"),
-    (`\t`, "\t"),
-    (`\u{1b}`, "\u{1b}"),
-  ]
-
-  rest = rest.strip_prefix(`"`) else panic("expected a quote")
-  var text = ""
-  while not rest.starts_with(`"`) {
-    (written, meant) =
-      escapes.first_where(((escape, _)) => rest.starts_with(escape)) else (rest[..1], rest[..1])
-    text.add(meant)
-    rest = rest[written.size..]
+// What a screen makes of a report. Some characters aren't drawn, all spaces look alike, and so do
+// the ways of spelling an accented letter.
+fn as_seen(report: Str) -> Text {
+  var drawn = ""
+  for char in report.chars {
+    if unicode.is_default_ignorable(char) { continue }
+    match unicode.category(char) {
+      :space_separator => drawn.add(" ")
+      :format | :private_use | :unassigned => {}
+      else => drawn.push_char(char)
+    }
   }
 
+  unicode.nfc(drawn)
+}
+
+// Reads one character or escape, as a person would, and moves past it.
+fn read_char(edit rest: Str) -> Char {
+  if rest.strip_prefix(`\u{`) is some(escape) and escape.cut('}') is (digits, some(after)) {
+    rest = after
+    return Char.of(u32(digits.parse_digits(16) else panic("expected hex")))
+      else panic("no such code")
+  }
+
+  escapes: List<(Str, Char)> = [(`\\`, '\\'), (`\"`, '"'), (`\n`, '\n'), (`\r`, '\r'), (`\t`, '\t')]
+  if escapes.first_where(((written, _)) => rest.starts_with(written)) is some((_, meant)) {
+    rest = rest[2..]
+    return meant
+  }
+
+  (char, size) = rest.bytes.decode_char(0) else panic("expected more text")
+  rest = rest[size..]
+  char
+}
+
+// Reads the quoted text that `rest` starts with, and moves past it.
+fn read_quoted(edit rest: Str) -> Text {
+  rest = rest.strip_prefix(`"`) else panic("expected a quote")
+  var text = ""
+  while not rest.starts_with(`"`) { text.push_char(read_char(edit rest)) }
   rest = rest[1..]
   text
 }
 
 fn replacements_in(report: Str) -> List<Replacement> {
   var listed = List<Replacement>()
-  for line in report.lines()[1..] {
+  seen = as_seen(report)
+  for line in seen.lines()[1..] {
     var rest = line.strip_prefix("  ") else break
     removed = read_quoted(edit rest)
     rest = rest.strip_prefix(" with ") else panic("expected two texts")
@@ -164,6 +190,31 @@ test "a report's replacements read back as exactly the group's" (
   group = only_group(ledger, run_on(each("linux", "mac"), [output("a", after)]))
   :changed(made) | :ported(_, made) = group.pattern else panic("expected replacements")
   expect replacements_in(group.report()) == made
+}
+
+// Unicode's first two planes, and the one with tags and variation selectors.
+fn common_chars() -> List<Char> {
+  (
+    List.filled_by(0x20000, code => code) + List.filled_by(0x1000, code => 0xe0000 + code)
+  ).filter_map(code => Char.of(u32(code)))
+}
+
+test "any character can be read from a report's replacements" {
+  for chars in common_chars().chunks(1000) {
+    added = chars.map(char => "e{char}").join("")
+    expect replacements_in(review_of([("a", "", added)]).groups[0].report())
+      == [Replacement { removed: "", added }]
+  }
+}
+
+test "a character that isn't drawn can be seen in a new text, a name or a platform" {
+  unseen = common_chars().filter(char => char != ' ' and as_seen("{char}") is "" | " ")
+  for chars in unseen.chunks(1000) {
+    text = chars.map(char => "x{char}").join("")
+    review = Review.of(Ledger.new(), run_on(text, [output(text, text)]))
+    shown = review.summary() + review.groups[0].report()
+    expect as_seen(shown) == shown
+  }
 }
 
 test "a long report leaves out no replacement and no snapshot" {
