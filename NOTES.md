@@ -14,9 +14,8 @@
 - **What is punctuation, when lines are compared by position?** All that's neither indentation nor
   a word, so symbols, emoji and the spaces inside a line too. `1,000` to `1000` changes the words,
   and so does removing the only mark between two Chinese characters.
-- **Should a report escape characters that are invisible but harmless to a terminal?** It doesn't. A
-  zero-width or no-break space is in the group's replacements, and is printed as itself, so a reader
-  could miss it. Escaping all such characters would also break up emoji and some scripts.
+- **Should a report point out characters that only look alike,** such as a Latin and a Cyrillic `a`?
+  It prints them as themselves. Escaping them would make reports in other scripts unreadable.
 
 ## Rules that must always hold
 1. An approved snapshot changes only when I accept a change to it, and then to the text I reviewed.
@@ -44,5 +43,8 @@
   replacements than it needs, which can split a group.
 - A ported snapshot is compared with a platform that has the same text, or else with the first by
   name.
-- A report names every snapshot in its group, shows the first, and escapes control characters.
+- A report names every snapshot in its group, and shows the first.
+- A report escapes control characters, invisible ones and unusual spaces, as in `\u{200b}`. In names
+  and the example, a joiner or an emoji selector is kept if it follows a character that isn't ASCII.
+  In replacements it's escaped, and so is a letter that isn't spelled the usual way (NFC).
 - A saved ledger with another version, or with an unknown field, is refused.

@@ -1,7 +1,8 @@
-// Plain text for the person who reviews. Outputs may hold anything, so characters that could move
-// a terminal's cursor and cover up a difference are written as escapes.
+// Plain text for the person who reviews. Outputs may hold anything, so characters that can't be
+// seen, or could move a terminal's cursor and cover up a difference, are written as escapes.
 
 import diff
+import unicode
 import ./groups { Group }
 import ./comparison { Replacement }
 import ./review { Review, Status }
@@ -44,21 +45,60 @@ fn example(group: Group) -> List<Text> {
   ["In {name}:"] + hunks.trim_suffix("\n").split('\n').map(line => "  " + visible(line))
 }
 
+// A replacement may be all that a reviewer sees of a change, so even a joiner is escaped here.
 fn quoted(text: Str) -> Text {
-  `"` + visible(text.replace(`\`, `\\`).replace(`"`, `\"`)) + `"`
-}
-
-fn visible(text: Str) -> Text {
   var shown = ""
   for char in text.chars {
-    match char {
-      '\n' => shown.add(`\n`)
-      '\r' => shown.add(`\r`)
-      '\t' => shown.add(`\t`)
-      _ if char.is_unsafe_to_print() => shown.add("\\u\{{Int(char).hex(1)}}")
-      else => shown.push_char(char)
+    if char is '\\' | '"' { shown.push('\\') }
+    if is_unseen(char) { shown.add(escape(char)) } else { shown.push_char(char) }
+  }
+
+  `"` + with_unusual_spellings_escaped(shown) + `"`
+}
+
+// An `e` and a separate accent look just like the usual `é`.
+fn with_unusual_spellings_escaped(text: Str) -> Text {
+  if unicode.nfc(text) == text { return text }
+
+  var shown = ""
+  for letter in unicode.graphemes(text) {
+    is_usual = unicode.nfc(letter) == letter
+    for char in letter.chars {
+      if is_usual or is_ascii(char) { shown.push_char(char) } else { shown.add(escape(char)) }
     }
   }
 
   shown
+}
+
+// For names and whole lines, where escaping every joiner would break up emoji and some scripts.
+fn visible(text: Str) -> Text {
+  var shown = "", can_join = false
+  for char in text.chars {
+    is_kept = not is_unseen(char) or (can_join and is_joiner(char))
+    if is_kept { shown.push_char(char) } else { shown.add(escape(char)) }
+    can_join = is_kept and not is_ascii(char)
+  }
+
+  shown
+}
+
+// Whether a character may be drawn as nothing, pass for a space or control the terminal.
+fn is_unseen(char: Char) -> Bool {
+  if char is ' '..='~' { return false }
+  char.is_unsafe_to_print() or not unicode.is_printable(char) or unicode.is_default_ignorable(char)
+}
+
+// The zero-width non-joiner and joiner, and the selectors of a symbol's text and emoji styles.
+fn is_joiner(char: Char) -> Bool { char is '\u{200c}' | '\u{200d}' | '\u{fe0e}' | '\u{fe0f}' }
+
+fn is_ascii(char: Char) -> Bool { char.utf8_size() == 1 }
+
+fn escape(char: Char) -> Text {
+  match char {
+    '\n' => `\n`
+    '\r' => `\r`
+    '\t' => `\t`
+    else => "\\u\{{Int(char).hex(1)}}"
+  }
 }

@@ -85,6 +85,13 @@ test "a replacement's two sides don't look the same" {
   expect review_of([("a", before, after)]).groups[0].report().contains(shown)
 }
 
+test "emoji and scripts that need joiners stay whole, except in a replacement" {
+  text = each("❤\u{fe0f}\u{200d}🔥", "می\u{200c}روم")
+  report = review_of([(text, "", text)]).groups[0].report()
+  expect report.contains("In {text}:") and report.contains("+{text}")
+  expect replacements_in(report) == [Replacement { removed: "", added: text }]
+}
+
 test "no name or text puts a control character in a report" (
   name: Text,
   platform: Text,
