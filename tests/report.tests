@@ -5,6 +5,10 @@ import approvals {
 import unicode
 import ./helpers { approved, id, only_group, output, review_of, run_on }
 
+fn report_of_new(text: Str) -> Text {
+  only_group(Ledger.new(), run_on("linux", [output("a", text)])).report()
+}
+
 test "the summary counts every status" {
   review = review_of([("a", "1", "1"), ("b", "1", "2"), ("c", "1", "3")])
   expect review.summary() == "linux: 1 matching, 0 new, 2 changed, 0 obsolete, 0 unchecked"
@@ -90,6 +94,10 @@ test "emoji and scripts that need joiners stay whole, except in a replacement" {
   report = review_of([(text, "", text)]).groups[0].report()
   expect report.contains("In {text}:") and report.contains("+{text}")
   expect replacements_in(report) == [Replacement { removed: "", added: text }]
+}
+
+test "a new text with a tab doesn't look like one that spells the tab's escape" {
+  expect report_of_new("\"a\tb\"\n") != report_of_new(`"a\tb"` + "\n")
 }
 
 test "no name or text puts a control character in a report" (
