@@ -207,6 +207,19 @@ test "a report's replacements read back as exactly the group's" (
   expect replacements_in(group.report()) == made
 }
 
+test "no two new texts have the same report" {
+  pieces = Piece.all.map(piece => piece.text) + [""]
+  var texts_by_report = Map<Text, Text>()
+  for first in pieces {
+    for second in pieces {
+      for third in pieces {
+        text = first + second + third
+        expect texts_by_report.get_or_insert(report_of_new(text), text) == text
+      }
+    }
+  }
+}
+
 // Unicode's first two planes, and the one with tags and variation selectors.
 fn common_chars() -> List<Char> {
   (
