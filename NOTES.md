@@ -47,4 +47,6 @@
 - A report escapes control characters, invisible ones and unusual spaces, as in `\u{200b}`. In names
   and the example, a joiner or an emoji selector is kept if it follows a character that isn't ASCII.
   In replacements it's escaped, and so is a letter that isn't spelled the usual way (NFC).
+- An example that needs an escape is headed "with escapes", and has its backslashes doubled. Any
+  other is shown exactly as it is.
 - A saved ledger with another version, or with an unknown field, is refused.

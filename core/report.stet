@@ -42,7 +42,19 @@ fn example(group: Group) -> List<Text> {
   change = group.changes.value_at(0)
   hunks = diff.unified(change.before else "", change.after else "", context_lines).utf8_lossy()
   if hunks.is_empty() { return ["The text of {name} is empty."] }
-  ["In {name}:"] + hunks.trim_suffix("\n").split('\n').map(line => "  " + visible(line))
+
+  lines = hunks.trim_suffix("\n").split('\n').list()
+  if lines.all(line => visible(line) == line) {
+    ["In {name}:"] + lines.map(line => "  " + line)
+  } else {
+    ["In {name}, with escapes:"] + lines.map(line => "  " + escaped_diff_line(line))
+  }
+}
+
+// Doubles the text's backslashes, so that none passes for an escape. A line that starts with one
+// is the diff's own note about a missing line feed.
+fn escaped_diff_line(line: Str) -> Text {
+  if line.starts_with(`\`) { line } else { visible(line.replace(`\`, `\\`)) }
 }
 
 // A replacement may be all that a reviewer sees of a change, so even a joiner is escaped here.

@@ -100,6 +100,19 @@ test "a new text with a tab doesn't look like one that spells the tab's escape" 
   expect report_of_new("\"a\tb\"\n") != report_of_new(`"a\tb"` + "\n")
 }
 
+test "an example that has escapes says so, and doubles its backslashes" {
+  expect report_of_new("C:\\temp\n\tend") == """
+    1 new
+    In a, with escapes:
+      @@ -0,0 +1,2 @@
+      +C:\\\\temp
+      +\\tend
+      \\ No newline at end of file
+    Snapshots:
+      a
+    """
+}
+
 test "no name or text puts a control character in a report" (
   name: Text,
   platform: Text,
