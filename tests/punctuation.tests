@@ -157,6 +157,16 @@ test "a mark that starts with a space may be all that a line has" {
   expect patterns(review) == [:changed([replacing("", " ;")])]
 }
 
+test "a comma after an end-of-verse sign is in the group of trailing commas" {
+  review = review_of([("a", "x\n", "x,\n"), ("b", "آية \u{6dd}\n", "آية \u{6dd},\n")])
+  expect patterns(review) == [:changed([replacing("", ",")])]
+}
+
+test "a mark that clings to the end of a word is one group, whatever the words are" {
+  review = review_of([("a", "one\u{200c}\n", "one\n"), ("b", "two\u{200c}\n", "two\n")])
+  expect patterns(review) == [:changed([replacing("\u{200c}", "")])]
+}
+
 test "any mark on any of three short lines is the only replacement" {
   mark = each(",", "'", "},", "...", " ", "\t", " \\", " //", "。")
   ending = each("\n", "\r\n")
