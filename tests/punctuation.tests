@@ -182,6 +182,48 @@ test "any mark on any of three short lines is the only replacement" {
   }
 }
 
+// Punctuation of each kind that Unicode may join to a neighbor, and two that stand alone.
+table Clinging | text: Str {
+  comma        | ","
+  space        | " "
+  verse_end    | "\u{6dd}"
+  joiner       | "\u{200d}"
+  emoji        | "👍"
+  skin_tone    | "\u{1f3fd}"
+  half_a_flag  | "\u{1f1fa}"
+}
+
+fn spelled(parts: [Clinging]) -> Text { parts.map(part => part.text).join("") }
+
+test "a mark is the only replacement, whatever it could cling to" (
+  lines: List<(Word, List<Clinging>, Bool)>,
+  first: Clinging,
+  rest: List<Clinging>,
+  ending: Ending,
+) {
+  mark = first.text + spelled(rest)
+  var unmarked = "first", marked = "first" + mark
+  for (word, tail, is_chosen) in lines {
+    line = ending.text + word.text + spelled(tail)
+    unmarked.add(line)
+    marked.add(if is_chosen { line + mark } else { line })
+  }
+
+  expect replacements_between(unmarked, marked) == Set.of([replacing("", mark)])
+  expect replacements_between(marked, unmarked) == Set.of([replacing(mark, "")])
+}
+
+test "a mark that clings is one group, at the end of a line or inside one" {
+  (was, now) = each(("✔", "✔\u{fe0f}"), ("👍", "👍\u{1f3fd}"), ("a\u{200c}", "a"))
+  review = review_of([("a", "x {was}\n", "x {now}\n"), ("b", "{was} y\n", "{now} y\n")])
+  expect tests_by_group(review) == [["a", "b"]]
+}
+
+test "an accent that a word gains is a change to that word" {
+  expect replacements_between("cafe\n", "cafe\u{301}\n")
+    == Set.of([replacing("cafe", "cafe\u{301}")])
+}
+
 test "an empty line that moves past a brace isn't taken for a mark" {
   review = review_of([("a", "x\n\n  }\n", "x\n  }\n\n"), ("b", "y\n\n    }\n", "y\n    }\n\n")])
   expect tests_by_group(review) == [["a", "b"]]
