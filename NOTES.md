@@ -39,6 +39,8 @@
   are compared by position.
 - A mark may start with a space, as ` \` does. It's still that one replacement on a blank line, where
   it could be read as indentation. A carriage return before a line feed isn't a mark.
+- A joiner, a skin tone or an emoji selector that's added after a word or a symbol is a mark of its
+  own, so `👍` to `👍🏽` replaces `""` with the skin tone. An accent belongs to its word.
 - A line or block with hundreds of changes and few distinct words may be described by larger
   replacements than it needs, which can split a group.
 - A ported snapshot is compared with a platform that has the same text, or else with the first by

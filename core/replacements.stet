@@ -56,8 +56,13 @@ fn only_gains_one_mark(before: [Str], after: [Str]) -> Bool {
 
 // Returns what a line has gained just before its ending, or none if it changed in some other way.
 fn added_at_end(before: Str, after: Str) -> Str? {
-  content = before.strip_suffix("\r\n") else before.trim_suffix("\n")
-  (try after.strip_prefix(content)).strip_suffix(before[content.size..])
+  (content, ending) = cut_ending(before)
+  (try after.strip_prefix(content)).strip_suffix(ending)
+}
+
+fn cut_ending(line: Str) -> (Str, Str) {
+  content = line.strip_suffix("\r\n") else line.trim_suffix("\n")
+  (content, line[content.size..])
 }
 
 fn line_at(lines: [Str], at: Int) -> Str { lines.get(at) else "" }
@@ -65,9 +70,10 @@ fn line_at(lines: [Str], at: Int) -> Str { lines.get(at) else "" }
 fn count_endings(lines: [Str]) -> Int { lines.count(line => line.ends_with("\n")) }
 
 fn keeps_indentation_and_words(before: Str, after: Str) -> Bool {
-  if before == after { return true }
-  if indentation(before) != indentation(after) { return false }
+  before == after or (indentation(before) == indentation(after) and keeps_words(before, after))
+}
 
+fn keeps_words(before: Str, after: Str) -> Bool {
   var old_rest = before, new_rest = after
   loop {
     decreases old_rest.size
@@ -177,6 +183,7 @@ fn compare_words(edit found: Comparison, before: Str, after: Str) {
   claim has_gained(found, old found, before, after)
 
   if before == after { return found.keep(before) }
+  if compare_as_mark(edit found, before, after) { return }
 
   var old_rest = before, new_rest = after, removed = "", added = ""
   for segment in diff.words(before, after) {
@@ -195,7 +202,7 @@ fn compare_words(edit found: Comparison, before: Str, after: Str) {
       :removed => removed.add(segment.text)
       :added => added.add(segment.text)
       :same | :collapsed => {
-        found.replace(removed, added)
+        replace_run(edit found, removed, added)
         found.keep(segment.text)
         removed.clear()
         added.clear()
@@ -204,8 +211,38 @@ fn compare_words(edit found: Comparison, before: Str, after: Str) {
   }
 
   if not (old_rest.is_empty() and new_rest.is_empty()) { bad_word_diff() }
-  found.replace(removed, added)
+  replace_run(edit found, removed, added)
 }
+
+// A mark inside a line has to give the same replacement as it does at the end of one.
+fn replace_run(edit found: Comparison, removed: Str, added: Str) {
+  claim has_gained(found, old found, removed, added)
+
+  if not compare_as_mark(edit found, removed, added) { found.replace(removed, added) }
+}
+
+// If one text is the other with punctuation added at its end, records just that, and returns true.
+// The word diff would include the word or symbol before it, wherever Unicode joins the two.
+fn compare_as_mark(edit found: Comparison, before: Str, after: Str) -> Bool {
+  claim if result {
+    has_gained(found, old found, before, after)
+  } else {
+    has_gained(found, old found, "", "")
+  }
+
+  unmarked = if before.size < after.size { before } else { after }
+  removed = added_at_end(unmarked, before) else return false
+  added = added_at_end(unmarked, after) else return false
+  if has_ending(removed) or has_ending(added) or not keeps_words(before, after) { return false }
+
+  (content, ending) = cut_ending(unmarked)
+  found.keep(content)
+  found.replace(removed, added)
+  found.keep(ending)
+  true
+}
+
+fn has_ending(text: Str) -> Bool { text.has('\r') or text.has('\n') }
 
 fn bad_word_diff() -> never {
   panic("the segments from diff.words don't make up the texts")
