@@ -72,6 +72,14 @@ pub fn Ledger.of(snapshots: [Snapshot]) -> Ledger fails ConflictingSnapshots {
     }
   }
 
+  claim if fails ConflictingSnapshots { id, platform } {
+    any a in snapshots {
+      a.id == id
+        and a.platform == platform
+        and any b in snapshots { b.id == id and b.platform == platform and a.text != b.text }
+    }
+  }
+
   claim if succeeds { holds_exactly(result, snapshots) }
 
   var ledger = Ledger.new()
@@ -171,6 +179,15 @@ pub fn Ledger.accept(take self, group: Group, also_for: [Text] = []) -> Ledger f
   claim fails == any id, change in group.changes {
     (old self).expected(id, group.platform) != change.before
       and (old self).expected(id, group.platform) != change.after
+  }
+
+  // A refusal names a snapshot that really is stale, so a caller knows which to leave out.
+  claim if fails StaleReview { id, platform } {
+    current = (old self).expected(id, platform)
+    platform == group.platform
+      and group.changes.get(id) is some(change)
+      and current != change.before
+      and current != change.after
   }
 
   claim if succeeds {

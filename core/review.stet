@@ -38,6 +38,8 @@ pub type Review {
 
 pub fn Review.of(ledger: Ledger, run: Run) -> Review fails ConflictingOutputs {
   claim fails == has_conflict(run.outputs)
+  claim if fails ConflictingOutputs { id } { has_two_texts(run.outputs, id) }
+  claim if succeeds { result.platform == run.platform }
   claim if succeeds {
     every id: SnapshotId { is_marked_right(ledger, run, id, result.statuses.get(id)) }
   }
@@ -135,6 +137,7 @@ pub fn Review.summary(self) -> Text { report.summary(self) }
 // An output may be repeated with the same text, as it is when a test is retried.
 fn outputs_by_id(outputs: [Output]) -> Map<SnapshotId, Text> {
   claim fails == has_conflict(outputs)
+  claim if fails ConflictingOutputs { id } { has_two_texts(outputs, id) }
   claim if succeeds {
     every id: SnapshotId { is_output(outputs, id, result.get(id)) }
   }
@@ -168,6 +171,12 @@ fn status_of(approved: Str?, received: Str?, has_finished: Bool) -> Status? {
 spec fn has_conflict(outputs: [Output]) -> Bool {
   any a in outputs {
     any b in outputs { a.id == b.id and a.text != b.text }
+  }
+}
+
+spec fn has_two_texts(outputs: [Output], id: SnapshotId) -> Bool {
+  any a in outputs {
+    any b in outputs { a.id == id and b.id == id and a.text != b.text }
   }
 }
 
