@@ -270,6 +270,13 @@ test "a long report leaves out no replacement and no snapshot" {
   expect report.ends_with("\nSnapshots:" + ids.map(page => "\n  page / {page.name}").join(""))
 }
 
+test "a long new text is shown in full" {
+  lines = List.filled_by(3000, n => "line {n}") + ["wide ".repeat(3000)]
+  shown = lines.map(line => "  +{line}\n").join("")
+  expect report_of_new(lines.join("\n") + "\n")
+    == "1 new\nIn a:\n  @@ -0,0 +1,3001 @@\n{shown}Snapshots:\n  a"
+}
+
 test "a refusal names the snapshot and the platform" {
   title = id("page", "title")
   expect "{ConflictingSnapshots { id: title, platform: "mac" }}"
