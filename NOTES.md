@@ -10,7 +10,10 @@
   replacements, wherever and however often each is made. Asking for equal diffs would leave three
   hundred outputs with one formatting change in three hundred groups.
 - **Is a comma in the middle of a line a "further change" to trailing commas?** Not if it's the same
-  replacement, `""` with `","`, since where it's made is ignored. That output joins the group.
+  replacement, `""` with `","`, since where it's made is ignored. So an output that also turns
+  `eat Grandma` into `eat, Grandma` joins the group, and the report shows that only if it comes
+  first. The alternative is to tell a mark at the end of a line from one inside it. That would split
+  some changes that are one group today, such as removing every comma.
 - **What is punctuation, when lines are compared by position?** All that's neither indentation nor
   a word, so symbols, emoji and the spaces inside a line too. `1,000` to `1000` changes the words,
   and so does removing the only mark between two Chinese characters.
@@ -39,8 +42,8 @@
   are compared by position.
 - A mark may start with a space, as ` \` does. It's still that one replacement on a blank line, where
   it could be read as indentation. A carriage return before a line feed isn't a mark.
-- A joiner, a skin tone or an emoji selector that's added after a word or a symbol is a mark of its
-  own, so `👍` to `👍🏽` replaces `""` with the skin tone. An accent belongs to its word.
+- A character that clings to the one before it, such as a joiner or a skin tone, can be a mark. So
+  `👍` to `👍🏽` replaces `""` with the skin tone. An accent on a word is part of that word.
 - A line or block with hundreds of changes and few distinct words may be described by larger
   replacements than it needs, which can split a group.
 - A ported snapshot is compared with a platform that has the same text, or else with the first by
@@ -52,3 +55,4 @@
 - An example that needs an escape is headed "with escapes", and has its backslashes doubled. Any
   other is shown exactly as it is.
 - A saved ledger with another version, or with an unknown field, is refused.
+- A text that a saved ledger lists for no platform is dropped.

@@ -54,6 +54,9 @@ demo/main.stet is a small runner that keeps its ledger in a file and asks about 
 | `ledger.accept(group)` | Returns the updated ledger, changed only for the reviewed platform. If a snapshot now has neither its old text nor its new one, it accepts nothing, and fails with `StaleReview`. |
 | `ledger.accept(group, also_for: ["mac"])` | Also updates those platforms, wherever they expected the same as the reviewed one, or like it had no text. Where they differed, they keep their variants. It never removes their snapshots. |
 
+If you still need the old ledger after `accept`, as you do when you catch `StaleReview` and carry
+on, the call copies it. That adds up to seconds over ten thousand groups.
+
 ## Marks
 | Approved for this platform | Output | Test finished | Mark |
 |-|-|-|-|
@@ -93,7 +96,7 @@ These hold for every ledger and run, for calls that return.
 
 **Marks**
 - Each snapshot gets the mark in the table above, so none is obsolete unless its test is listed as
-  finished. A review is refused only for conflicting outputs.
+  finished. A review is refused only for conflicting outputs, and names a snapshot that has them.
 - `is_clean` is true exactly when nothing is new, changed or obsolete, and `marked` lists just the
   snapshots that have the given mark.
 
@@ -110,7 +113,7 @@ These hold for every ledger and run, for calls that return.
 **Accepting**
 - Accepting gives the group's snapshots the reviewed texts, and changes no other snapshot. Every
   platform that wasn't reviewed or named expects exactly what it did, and a named one changes only
-  as described above. An acceptance is refused exactly when it's stale.
+  as described above. An acceptance is refused exactly when it's stale, and names a stale snapshot.
 - Any text that it changes, on any platform, changes as the group's pattern says, even if the ledger
   has changed since the review.
 - Accepting all of a review's groups in order, into the ledger that was reviewed, is never refused.
@@ -118,8 +121,9 @@ These hold for every ledger and run, for calls that return.
   that an unfinished test didn't produce is kept as it was, on every platform.
 
 **The ledger**
-- `Ledger.of` holds exactly the snapshots that it's given. `ids` lists just those that have a text,
-  and `variants` lists just the platforms that have one, each with its own text.
+- `Ledger.of` holds exactly the snapshots that it's given, or else names one that has two texts.
+  `ids` lists just those that have a text, and `variants` lists just the platforms that have one,
+  each with its own text.
 - `from_json` accepts whatever `to_json` returns, and gives an equal ledger, with every text exactly
   as it was. This rests on the claims of Stet's JSON library.
 
@@ -139,7 +143,11 @@ panic, and not give a wrong answer. That it doesn't happen is only tested.
   platforms a ported snapshot is compared with.
 - That lines which keep their indentation and their words are compared by position, and that one
   mark at the ends of lines is one group.
-- That a report shows every replacement and names every snapshot, and the summary.
+- That a report shows every replacement, all of a new text and every snapshot's name, that it
+  escapes what can't be seen, and the summary.
 - The saved file's layout, and how a file that's been cut short, merged or edited is read or refused.
 - That equal texts share a variant, and the order of names and of equal-sized groups.
-- Speed: reviewing ten thousand changed snapshots of a kilobyte each takes under a second.
+
+Speed is only measured, by test/large.stet, which sets no limit. Reviewing one formatting change to
+ten thousand snapshots of a kilobyte each takes under a second. It can take a few seconds if each
+has hundreds of unrelated changes.
