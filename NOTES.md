@@ -1,24 +1,7 @@
 # Notes
 
 ## Open questions
-- **What about a test that was deleted?** A run only lists the tests that finished, so a deleted
-  test looks just like a skipped one. Its snapshots get a fifth mark, *unchecked*, and are kept. A
-  caller who knows that the test is gone lists it as finished, which makes them obsolete.
-- **Does a snapshot that's new on one platform become the default for the others?** No, since that
-  would change what they expect. Each platform expects only what was approved for it by name.
-- **What is "changed in the same way"?** Two changes are alike if they're made of the same set of
-  replacements, wherever and however often each is made. Asking for equal diffs would leave three
-  hundred outputs with one formatting change in three hundred groups.
-- **Is a comma in the middle of a line a "further change" to trailing commas?** Not if it's the same
-  replacement, `""` with `","`, since where it's made is ignored. So an output that also turns
-  `eat Grandma` into `eat, Grandma` joins the group, and the report shows that only if it comes
-  first. The alternative is to tell a mark at the end of a line from one inside it. That would split
-  some changes that are one group today, such as removing every comma.
-- **What is punctuation, when lines are compared by position?** All that's neither indentation nor
-  a word, so symbols, emoji and the spaces inside a line too. `1,000` to `1000` changes the words,
-  and so does removing the only mark between two Chinese characters.
-- **Should a report point out characters that only look alike,** such as a Latin and a Cyrillic `a`?
-  It prints them as themselves. Escaping them would make reports in other scripts unreadable.
+None.
 
 ## Rules that must always hold
 1. An approved snapshot changes only when I accept a change to it, and then to the text I reviewed.
@@ -26,13 +9,30 @@
 3. Accepting a change for one platform leaves every other platform's expected text exactly as it was.
 4. An output is called matching only if it's exactly the approved text, and every output that
    isn't is put before me in a group.
-5. No difference hides in a group: each of its snapshots differs only by what the group lists.
+5. No difference hides in a group: each of its snapshots differs only by what the group lists. In
+   a rewritten group, each output differs from the rewritten text only by the listed replacements.
 6. Accepting from an old review never overwrites a text other than the one that I reviewed.
 7. A ledger that I save reads back with every text exactly as it was.
 8. Outputs that differ from their approved texts only by the same mark, added at or removed from
-   the ends of lines, are one group with that one replacement, however deeply they're nested.
+   the ends of lines, are one group with that one replacement, however deeply they're nested. This
+   covers only the snapshots whose texts aren't rewritten.
+9. A snapshot is called explained only if my rewrites turn its approved text, or the named
+   platform's, into exactly its output.
+10. Rewrites never change a snapshot's mark, or the text that accepting it stores, which is always
+    the run's output. They belong to one review, and are never saved.
 
 ## Other rules
+- A deleted test looks just like a skipped one, so its snapshots are *unchecked*, and are kept. A
+  caller who knows that the test is gone lists it as finished, which makes them obsolete.
+- A run in which nothing ran is clean.
+- A snapshot that's new on one platform doesn't become a default for the others. Each platform
+  expects only what was approved for it by name.
+- Two changes are alike if they're made of the same set of replacements, wherever and however often
+  each is made. So an output that also turns `eat Grandma` into `eat, Grandma` joins the trailing
+  commas, unless a rewrite tells them apart.
+- When lines are compared by position, punctuation is all that's neither indentation nor a word, so
+  symbols, emoji and the spaces inside a line too. `1,000` to `1000` changes the words, and so does
+  removing the only mark between two Chinese characters.
 - Snapshots are UTF-8 text. Nothing is normalized, so a line ending or a trailing space is a change.
 - Names of tests, snapshots and platforms are compared exactly, and may be any text.
 - A run may repeat an output with the same text, as a retried test does.
@@ -46,12 +46,25 @@
   `👍` to `👍🏽` replaces `""` with the skin tone. An accent on a word is part of that word.
 - A line or block with hundreds of changes and few distinct words may be described by larger
   replacements than it needs, which can split a group.
-- A ported snapshot is compared with a platform that has the same text, or else with the first by
-  name.
-- A report names every snapshot in its group, and shows the first.
+- Rewrites are applied in turn, each to the last one's result. A text is *rewritten* if the final
+  result differs from it, so not if one rewrite undoes another. Two with one name are refused.
+- An output is compared with the rewritten text, if there is one. The changed outputs that equal it
+  are *explained*, and are one group. The others are grouped by the replacements that remain.
+  Neither kind shares a group with a snapshot whose text isn't rewritten.
+- A ported snapshot is compared with a platform that has the very same text, which is then not
+  rewritten. Next comes the first by name whose rewritten text equals the output, and last the first
+  by name. Ported groups stay apart from changed ones, and from those of another source platform.
+- A matching snapshot whose text is rewritten is listed as *missed*. It stays matching, is in no
+  group, and doesn't keep a review from being clean.
+- A report names every snapshot in its group. If it lists replacements, it shows the first snapshot,
+  from the text that was compared to the output.
+- A rewritten group's report names each rewrite that altered any of the snapshots still in it, in
+  the rewrites' order, and says how many. An alteration counts even if a later rewrite undid it. An
+  explained group's report also shows the first snapshot that each altered, before and after it.
 - A report escapes control characters, invisible ones and unusual spaces, as in `\u{200b}`. In names
   and the example, a joiner or an emoji selector is kept if it follows a character that isn't ASCII.
   In replacements it's escaped, and so is a letter that isn't spelled the usual way (NFC).
+- A report prints characters that only look alike, such as a Latin and a Cyrillic `a`, as themselves.
 - An example that needs an escape is headed "with escapes", and has its backslashes doubled. Any
   other is shown exactly as it is.
 - A saved ledger with another version, or with an unknown field, is refused.
