@@ -22,7 +22,14 @@ pub type Group {
   pub readonly platform: Text,
   pub readonly pattern: Pattern,
   pub readonly changes: Map<SnapshotId, Change>,
+  // Any snapshot may come to be the report's example, once others are left out.
+  internal bases: Map<SnapshotId, Basis>,
 }
+
+pub Group is Equal
+
+// The text that an output was compared with, where that's neither its approved text nor itself.
+internal data Basis { text: Text }
 
 // Says what the changes have in common, shows one of them, and names them all.
 pub fn Group.report(self) -> Text { report.describe(self) }
@@ -43,6 +50,7 @@ pub fn Group.without(self, ids: [SnapshotId]) -> Group {
     platform: @platform,
     pattern: @pattern,
     changes: @changes.filter((id, _) => not left_out.has(id)),
+    bases: @bases.filter((id, _) => not left_out.has(id)),
   }
 }
 
@@ -64,7 +72,7 @@ internal fn gather(ledger: Ledger, platform: Str, changes: Map<SnapshotId, Chang
   claim every group in result { not group.changes.is_empty() }
   claim is_largest_first(result)
 
-  var alike = Map<Pattern, Map<SnapshotId, Change>>()
+  var alike = Map<Pattern, Map<SnapshotId, Change>>(), bases = Map<SnapshotId, Basis>()
   for id, change in changes {
     invariant every done, _ in changes {
       _rest.has(done) or any _, members in alike { members.has(done) }
@@ -85,32 +93,52 @@ internal fn gather(ledger: Ledger, platform: Str, changes: Map<SnapshotId, Chang
       }
     }
 
-    alike.get_or_insert(pattern_of(ledger, id, change), Map())[id] = change
+    (pattern, basis) = pattern_of(ledger, id, change)
+    alike.get_or_insert(pattern, Map())[id] = change
+    if basis is some(found) { bases[id] = found }
   }
 
-  var groups = alike.map((pattern, members) => Group { platform, pattern, changes: members })
+  var groups = alike.map((pattern, members) => {
+    Group { platform, pattern, changes: members, bases: take_bases(edit bases, members) }
+  })
+
   prove are_apart(groups)
   groups.sort_by(group => -group.changes.size)
   groups
 }
 
-fn pattern_of(ledger: Ledger, id: SnapshotId, change: Change) -> Pattern {
-  claim is_true_of(result, ledger, id, change)
+// Moves one group's bases out of the whole review's.
+fn take_bases(
+  edit bases: Map<SnapshotId, Basis>,
+  members: Map<SnapshotId, Change>,
+) -> Map<SnapshotId, Basis> {
+  var taken = Map<SnapshotId, Basis>()
+  for id, _ in members {
+    if bases.swap_remove(id) is some(basis) { taken[id] = basis }
+  }
 
-  after = change.after else return :obsolete
+  taken
+}
+
+fn pattern_of(ledger: Ledger, id: SnapshotId, change: Change) -> (Pattern, Basis?) {
+  claim is_true_of(result.0, ledger, id, change)
+
+  after = change.after else return (:obsolete, none)
   before = change.before else return pattern_of_new(ledger.variants(id), after)
-  :changed(replacements.between(before, after))
+  (:changed(replacements.between(before, after)), none)
 }
 
 // Comparing with another platform's text keeps the first run on a platform from making a group for
 // every snapshot.
-fn pattern_of_new(variants: [Variant], text: Str) -> Pattern {
+fn pattern_of_new(variants: [Variant], text: Str) -> (Pattern, Basis?) {
   proved require every variant in variants { not variant.platforms.is_empty() }
 
   model = variants.first_where(variant => variant.text == text)
     else variants.first()
-    else return :new(text)
-  :ported(from: model.platforms[0], replacements: replacements.between(model.text, text))
+    else return (:new(text), none)
+  made = replacements.between(model.text, text)
+  basis = if made.is_empty() { none } else { Basis { text: model.text } }
+  (:ported(from: model.platforms[0], replacements: made), basis)
 }
 
 // Whether a pattern tells the whole of one snapshot's change.

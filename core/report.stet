@@ -34,13 +34,16 @@ fn listed(made: [Replacement]) -> List<Text> {
   made.map(replacement => "  {quoted(replacement.removed)} with {quoted(replacement.added)}")
 }
 
-// Shows the group's first change as a diff. A reviewer may have left every change out.
+// Shows the group's first output as a diff from the text that it was compared with. A reviewer may
+// have left every change out.
 fn example(group: Group) -> List<Text> {
   if group.changes.is_empty() { return [] }
 
-  name = visible("{group.changes.key_at(0)}")
+  id = group.changes.key_at(0)
   change = group.changes.value_at(0)
-  hunks = diff.unified(change.before else "", change.after else "", context_lines).utf8_lossy()
+  compared = group.bases.get(id)?.text else change.before else ""
+  name = visible("{id}")
+  hunks = diff.unified(compared, change.after else "", context_lines).utf8_lossy()
   if hunks.is_empty() { return ["The text of {name} is empty."] }
 
   lines = hunks.trim_suffix("\n").split('\n').list()

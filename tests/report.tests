@@ -56,13 +56,22 @@ test "new, ported and obsolete groups say what they are" {
       1 new, as on linux but replacing:
         "/" with "\\\\"
       In path:
-        @@ -0,0 +1 @@
+        @@ -1 +1 @@
+        -a/b
         +a\\b
       Snapshots:
         path
       """,
     "1 new, the same as on linux\nSnapshots:\n  same",
   ]
+}
+
+test "a ported example starts from the other platform's text, whichever snapshot is shown" {
+  ledger = Ledger.of([approved("a", "linux", "src/a\n"), approved("b", "linux", "doc/b\n")])
+  group = only_group(ledger, run_on("windows", [output("a", "src:a\n"), output("b", "doc:b\n")]))
+  expect group.report().contains("In a:\n  @@ -1 +1 @@\n  -src/a\n  +src:a\n")
+  expect group.without([id("a")]).report().contains("In b:\n  @@ -1 +1 @@\n  -doc/b\n  +doc:b\n")
+  expect group.without([id("a")]) == only_group(ledger, run_on("windows", [output("b", "doc:b\n")]))
 }
 
 test "a change of line endings can be seen" {
