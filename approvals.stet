@@ -11,6 +11,7 @@ import ./core/comparison
 import ./core/groups
 import ./core/ledger
 import ./core/review
+import ./core/rewrites
 
 pub type SnapshotId = ledger.SnapshotId
 pub type Snapshot = ledger.Snapshot
@@ -24,6 +25,10 @@ pub type Run = review.Run
 pub type Status = review.Status
 pub type Review = review.Review
 pub type ConflictingOutputs = review.ConflictingOutputs
+
+pub type Rewrite = rewrites.Rewrite
+pub type Rewrites = rewrites.Rewrites
+pub type DuplicateRewrite = rewrites.DuplicateRewrite
 
 pub type Group = groups.Group
 pub type Pattern = groups.Pattern

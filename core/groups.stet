@@ -4,6 +4,7 @@ import ./ledger { Ledger, SnapshotId, Variant }
 import ./comparison { Replacement, accounts_for }
 import ./replacements
 import ./report
+import ./rewrites { Basis, Rewrites, applied }
 
 // What accepting would do to one snapshot. `before` is none if it's new, and `after` is none if
 // it's obsolete.
@@ -21,6 +22,9 @@ pub type Pattern =
 pub type Group {
   pub readonly platform: Text,
   pub readonly pattern: Pattern,
+  // Whether the outputs were compared with rewritten texts. If so, the pattern's replacements are
+  // just those that remain.
+  pub readonly is_rewritten: Bool,
   pub readonly changes: Map<SnapshotId, Change>,
   // Any snapshot may come to be the report's example, once others are left out.
   internal bases: Map<SnapshotId, Basis>,
@@ -28,8 +32,10 @@ pub type Group {
 
 pub Group is Equal
 
-// The text that an output was compared with, where that's neither its approved text nor itself.
-internal data Basis { text: Text }
+// Whether each output is exactly what the rewrites make of the text that it's compared with.
+pub fn Group.is_explained(self) -> Bool {
+  @is_rewritten and (@pattern is :changed([]) | :ported(_, []))
+}
 
 // Says what the changes have in common, shows one of them, and names them all.
 pub fn Group.report(self) -> Text { report.describe(self) }
@@ -37,6 +43,7 @@ pub fn Group.report(self) -> Text { report.describe(self) }
 // Leaves some snapshots out, so that the rest can be accepted without them.
 pub fn Group.without(self, ids: [SnapshotId]) -> Group {
   claim result.platform == @platform and result.pattern == @pattern
+  claim result.is_rewritten == @is_rewritten
   claim every id: SnapshotId {
     if ids.has(id) {
       not result.changes.has(id)
@@ -49,13 +56,26 @@ pub fn Group.without(self, ids: [SnapshotId]) -> Group {
   Group {
     platform: @platform,
     pattern: @pattern,
+    is_rewritten: @is_rewritten,
     changes: @changes.filter((id, _) => not left_out.has(id)),
     bases: @bases.filter((id, _) => not left_out.has(id)),
   }
 }
 
+// What puts two changes in the same group.
+internal data Kind { pattern: Pattern, is_rewritten: Bool }
+
+internal spec fn Group.kind(self) -> Kind {
+  Kind { pattern: @pattern, is_rewritten: @is_rewritten }
+}
+
 // Returns the largest group first. Ties, and each group's changes, keep the order of `changes`.
-internal fn gather(ledger: Ledger, platform: Str, changes: Map<SnapshotId, Change>) -> List<Group> {
+internal fn gather(
+  ledger: Ledger,
+  rewrites: Rewrites,
+  platform: Str,
+  changes: Map<SnapshotId, Change>,
+) -> List<Group> {
   claim every id, _ in changes {
     any group in result { group.changes.has(id) }
   }
@@ -65,14 +85,14 @@ internal fn gather(ledger: Ledger, platform: Str, changes: Map<SnapshotId, Chang
   }
 
   claim every group in result {
-    every id, change in group.changes { is_true_of(group.pattern, ledger, id, change) }
+    every id, change in group.changes { is_true_of(group.kind(), ledger, rewrites, id, change) }
   }
 
   claim are_apart(result)
   claim every group in result { not group.changes.is_empty() }
   claim is_largest_first(result)
 
-  var alike = Map<Pattern, Map<SnapshotId, Change>>(), bases = Map<SnapshotId, Basis>()
+  var alike = Map<Kind, Map<SnapshotId, Change>>(), bases = Map<SnapshotId, Basis>()
   for id, change in changes {
     invariant every done, _ in changes {
       _rest.has(done) or any _, members in alike { members.has(done) }
@@ -83,23 +103,27 @@ internal fn gather(ledger: Ledger, platform: Str, changes: Map<SnapshotId, Chang
         and every done, made in members { changes.get(done) == made and not _rest.has(done) }
     }
 
-    invariant every pattern, members in alike {
-      every done, made in members { is_true_of(pattern, ledger, done, made) }
+    invariant every kind, members in alike {
+      every done, made in members { is_true_of(kind, ledger, rewrites, done, made) }
     }
 
-    invariant every pattern, members in alike {
+    invariant every kind, members in alike {
       every other, other_members in alike {
-        other == pattern or every done, _ in members { not other_members.has(done) }
+        other == kind or every done, _ in members { not other_members.has(done) }
       }
     }
 
-    (pattern, basis) = pattern_of(ledger, id, change)
-    alike.get_or_insert(pattern, Map())[id] = change
+    Finding { pattern, is_rewritten, basis } = examine(ledger, rewrites, id, change)
+    alike.get_or_insert(Kind { pattern, is_rewritten }, Map())[id] = change
     if basis is some(found) { bases[id] = found }
   }
 
-  var groups = alike.map((pattern, members) => {
-    Group { platform, pattern, changes: members, bases: take_bases(edit bases, members) }
+  var groups = alike.map((kind, members) => Group {
+    platform,
+    pattern: kind.pattern,
+    is_rewritten: kind.is_rewritten,
+    changes: members,
+    bases: take_bases(edit bases, members),
   })
 
   prove are_apart(groups)
@@ -120,53 +144,69 @@ fn take_bases(
   taken
 }
 
-fn pattern_of(ledger: Ledger, id: SnapshotId, change: Change) -> (Pattern, Basis?) {
-  claim is_true_of(result.0, ledger, id, change)
+// How one snapshot changed.
+data Finding { pattern: Pattern, is_rewritten: Bool = false, basis: Basis? = none }
 
-  after = change.after else return (:obsolete, none)
-  before = change.before else return pattern_of_new(ledger.variants(id), after)
-  (:changed(replacements.between(before, after)), none)
+fn examine(ledger: Ledger, rewrites: Rewrites, id: SnapshotId, change: Change) -> Finding {
+  claim is_true_of(
+    Kind { pattern: result.pattern, is_rewritten: result.is_rewritten },
+    ledger,
+    rewrites,
+    id,
+    change,
+  )
+
+  after = change.after else return Finding { pattern: :obsolete }
+  before = change.before else return examine_new(ledger.variants(id), after)
+  rewritten = rewrites.rewrite(before)
+  made = replacements.between(rewritten?.text else before, after)
+  Finding { pattern: :changed(made), is_rewritten: rewritten is not none, basis: rewritten }
 }
 
 // Comparing with another platform's text keeps the first run on a platform from making a group for
 // every snapshot.
-fn pattern_of_new(variants: [Variant], text: Str) -> (Pattern, Basis?) {
+fn examine_new(variants: [Variant], text: Str) -> Finding {
   proved require every variant in variants { not variant.platforms.is_empty() }
 
   model = variants.first_where(variant => variant.text == text)
     else variants.first()
-    else return (:new(text), none)
+    else return Finding { pattern: :new(text) }
   made = replacements.between(model.text, text)
   basis = if made.is_empty() { none } else { Basis { text: model.text } }
-  (:ported(from: model.platforms[0], replacements: made), basis)
+  Finding { pattern: :ported(from: model.platforms[0], replacements: made), basis }
 }
 
-// Whether a pattern tells the whole of one snapshot's change.
+// Whether a group's pattern, with the rewrites if it's rewritten, tells the whole of one change.
 internal spec fn is_true_of(
-  pattern: Pattern,
+  kind: Kind,
   ledger: Ledger,
+  rewrites: Rewrites,
   id: SnapshotId,
   change: Change,
 ) -> Bool {
-  after = change.after else return pattern is :obsolete
-  match pattern {
-    :changed(made) => change.before is some(before) and accounts_for(made, before, after)
+  after = change.after else return kind.pattern is :obsolete and not kind.is_rewritten
+  match kind.pattern {
+    :changed(made) => change.before is some(before)
+      and kind.is_rewritten == (applied(rewrites.in_order, before) != before)
+      and accounts_for(made, applied(rewrites.in_order, before), after)
     :new(text) => change.before is none
+      and not kind.is_rewritten
       and after == text
       and every platform: Text { ledger.expected(id, platform) is none }
     :ported(from, made) => change.before is none
+      and not kind.is_rewritten
       and ledger.expected(id, from) is some(model)
       and accounts_for(made, model, after)
     :obsolete => false
   }
 }
 
-// Whether no two of the groups have the same pattern, or a snapshot in common.
+// Whether no two of the groups are of the same kind, or have a snapshot in common.
 internal spec fn are_apart(groups: [Group]) -> Bool {
   every i, group in groups {
     every j, other in groups {
       i == j
-        or (group.pattern != other.pattern
+        or (group.kind() != other.kind()
           and every id, _ in group.changes { not other.changes.has(id) })
     }
   }

@@ -3,6 +3,7 @@
 import ./groups { Change, Group }
 import ./ledger { Ledger, SnapshotId }
 import ./report
+import ./rewrites { Rewrites }
 
 // A text that a test produced.
 pub data Output { id: SnapshotId, text: Text }
@@ -36,7 +37,9 @@ pub type Review {
   pub readonly groups: List<Group>,
 }
 
-pub fn Review.of(ledger: Ledger, run: Run) -> Review fails ConflictingOutputs {
+// Rewrites affect how changes are grouped, and never a mark or what accepting stores.
+pub fn Review.of(ledger: Ledger, run: Run, rewrites: Rewrites = Rewrites.new()) -> Review
+    fails ConflictingOutputs {
   claim fails == has_conflict(run.outputs)
   claim if fails ConflictingOutputs { id } { has_two_texts(run.outputs, id) }
   claim if succeeds { result.platform == run.platform }
@@ -74,11 +77,13 @@ pub fn Review.of(ledger: Ledger, run: Run) -> Review fails ConflictingOutputs {
   // No difference hides in a group.
   claim if succeeds {
     every group in result.groups {
-      every id, change in group.changes { groups.is_true_of(group.pattern, ledger, id, change) }
+      every id, change in group.changes {
+        groups.is_true_of(group.kind(), ledger, rewrites, id, change)
+      }
     }
   }
 
-  // No snapshot is in two groups, and changes with the same pattern are never split up.
+  // No snapshot is in two groups, and changes of the same kind are never split up.
   claim if succeeds { groups.are_apart(result.groups) }
   claim if succeeds { groups.is_largest_first(result.groups) }
 
@@ -111,7 +116,7 @@ pub fn Review.of(ledger: Ledger, run: Run) -> Review fails ConflictingOutputs {
 
   // Only an obsolete snapshot is offered with no new text.
   prove every id, change in changes { change.after is not none or run.finished.has(id.test) }
-  gathered = groups.gather(ledger, run.platform, changes)
+  gathered = groups.gather(ledger, rewrites, run.platform, changes)
 
   // Any one member of a group shows that the run isn't clean.
   prove if gathered.first() is some(group) {

@@ -1,4 +1,4 @@
-import approvals { Group, Ledger, Output, Review, Run, Snapshot, SnapshotId }
+import approvals { Group, Ledger, Output, Review, Rewrite, Rewrites, Run, Snapshot, SnapshotId }
 
 pub fn id(test: Str, name: Str = "") -> SnapshotId { SnapshotId { test, name } }
 
@@ -14,9 +14,10 @@ pub fn run_on(platform: Str, outputs: [Output]) -> Run {
 }
 
 // Reviews a run on linux of tests that each have a name, an approved text and an output.
-pub fn review_of(tests: [(Str, Str, Str)]) -> Review {
+pub fn review_of(tests: [(Str, Str, Str)], rewrites: [Rewrite] = []) -> Review {
   ledger = Ledger.of(tests.map(((name, before, _)) => approved(name, "linux", before)))
-  Review.of(ledger, run_on("linux", tests.map(((name, _, after)) => output(name, after))))
+  run = run_on("linux", tests.map(((name, _, after)) => output(name, after)))
+  Review.of(ledger, run, Rewrites.of(rewrites))
 }
 
 pub fn tests_by_group(review: Review) -> List<List<Text>> {
@@ -27,3 +28,22 @@ pub fn only_group(ledger: Ledger, run: Run) -> Group {
   [group] = Review.of(ledger, run).groups else panic("expected one group")
   group
 }
+
+fn replaced(text: Str, removed: Str, added: Str) -> Text { text.replace(removed, added) }
+
+pub fn replacing(name: Str, removed: Str, added: Str) -> Rewrite {
+  Rewrite { name, apply: replaced(_, removed, added) }
+}
+
+// Puts a comma after the first digit of each run of exactly four digits.
+fn with_thousands(text: Str) -> Text {
+  runs = text.bytes.chunks_by(byte => byte.is_digit()).map(run => {
+    if run.size == 4 and run[0].is_digit() { concat([run[..1], ",", run[1..]]) } else { copy run }
+  })
+
+  runs.join([]).utf8_lossy()
+}
+
+pub fn thousands() -> Rewrite { Rewrite { name: "thousands", apply: with_thousands } }
+pub fn euro() -> Rewrite { replacing("euro", "$", "€") }
+pub fn commas() -> Rewrite { replacing("commas", "\n", ",\n") }

@@ -1,0 +1,117 @@
+import approvals { DuplicateRewrite, Ledger, Pattern, Replacement, Review, Rewrites, StaleReview }
+import ./helpers {
+  approved, commas, euro, id, output, replacing, review_of, run_on, tests_by_group, thousands,
+}
+
+fn changed_by(removed: Str, added: Str) -> Pattern { :changed([Replacement { removed, added }]) }
+
+// Three receipts that gain thousands separators. The last one's output is given.
+fn receipts(oil: Str) -> List<(Str, Str, Str)> {
+  [
+    ("a", "tea 1200\n", "tea 1,200\n"),
+    ("b", "jam 3450\nnut 7\n", "jam 3,450\nnut 7\n"),
+    ("c", "oil 5600\n", oil),
+  ]
+}
+
+test "outputs that follow a rewrite are one explained group" {
+  review = review_of(receipts("oil 5,600\n"), [thousands()])
+  expect tests_by_group(review) == [["a", "b", "c"]]
+  expect review.groups[0].is_explained() and review.groups[0].pattern == :changed([])
+  expect review.summary() == "linux: 0 matching, 0 new, 3 changed, 0 obsolete, 0 unchecked"
+
+  plain = review_of(receipts("oil 5,600\n"))
+  expect tests_by_group(plain) == [["a"], ["b"], ["c"]]
+  expect plain.groups.all(group => not group.is_rewritten)
+  expect plain.summary() == review.summary()
+}
+
+test "a wrong digit is all that remains, and accepting it stores the output" {
+  review = review_of(receipts("oil 5,900\n"), [thousands()])
+  expect tests_by_group(review) == [["a", "b"], ["c"]]
+  expect review.groups[0].is_explained()
+
+  wrong = review.groups[1]
+  expect wrong.is_rewritten and not wrong.is_explained()
+  expect wrong.pattern == changed_by("600", "900")
+  expect wrong.report().contains("\n  -oil 5,600\n  +oil 5,900\n")
+
+  ledger = Ledger.of([approved("c", "linux", "oil 5600\n")])
+  expect ledger.accept(wrong).expected(id("c"), "linux") == "oil 5,900\n"
+}
+
+test "explained outputs are one group, whichever rewrites altered each" {
+  review = review_of(
+    [("a", "1300\n", "1,300\n"), ("b", "$5\n", "€5\n"), ("c", "$1200\n", "€1,200\n")],
+    [thousands(), euro()],
+  )
+
+  expect tests_by_group(review) == [["a", "b", "c"]]
+  expect review.groups[0].is_explained() and review.groups[0].without([id("a")]).is_explained()
+}
+
+test "each rewrite is given the last one's result" {
+  first = replacing("first", "x", "y")
+  second = replacing("second", "y", "z")
+  expect review_of([("a", "x\n", "z\n")], [first, second]).groups[0].is_explained()
+
+  group = review_of([("a", "x\n", "z\n")], [second, first]).groups[0]
+  expect group.is_rewritten and group.pattern == changed_by("y", "z")
+}
+
+test "two rewrites with one name are refused" {
+  first = replacing("letters", "x", "y")
+  second = each(replacing("letters", "y", "z"), first)
+  expect review_of([("a", "x\n", "z\n")], [first, euro(), second]) fails DuplicateRewrite {
+    name: "letters",
+  }
+
+  expect "{DuplicateRewrite { name: "letters" }}" == "two rewrites are named letters"
+}
+
+test "a rewritten snapshot doesn't share a group with one that isn't" {
+  review =
+    review_of([("a", "1200 red\n", "1,200 blue\n"), ("b", "12 red\n", "12 blue\n")], [thousands()])
+  expect tests_by_group(review) == [["a"], ["b"]]
+  expect review.groups.all(group => group.pattern == changed_by("red", "blue"))
+  expect review.groups.map(group => group.is_rewritten) == [true, false]
+}
+
+test "a text isn't rewritten if one rewrite undoes another" {
+  tests: List<(Str, Str, Str)> = [("a", "x red\n", "x blue\n"), ("b", "red\n", "blue\n")]
+  expect review_of(tests, [replacing("there", "x", "y"), replacing("back", "y", "x")])
+    == review_of(tests)
+}
+
+test "a rewrite tells a comma inside a line from the trailing ones" {
+  tests: List<(Str, Str, Str)> = [
+    ("a", "x\ny\n", "x,\ny,\n"),
+    ("b", "eat Grandma\n", "eat, Grandma,\n"),
+  ]
+  expect tests_by_group(review_of(tests)) == [["a", "b"]]
+
+  review = review_of(tests, [commas()])
+  expect tests_by_group(review) == [["a"], ["b"]]
+  expect review.groups[0].is_explained()
+  expect review.groups[1].is_rewritten and review.groups[1].pattern == changed_by("", ",")
+}
+
+test "an explained group is accepted for other platforms, or is stale, like any other" {
+  snapshots = [
+    approved("a", "linux", "1200\n"),
+    approved("a", "mac", "1200\n"),
+    approved("b", "mac", "3400 M\n"),
+  ]
+
+  ledger = Ledger.of(snapshots + [approved("b", "linux", "3400\n")])
+  run = run_on("linux", [output("a", "1,200\n"), output("b", "3,400\n")])
+  [group] = Review.of(ledger, run, Rewrites.of([thousands()])).groups else panic("expected a group")
+  expect group.is_explained()
+
+  updated = ledger.accept(group, also_for: ["mac"])
+  expect updated.expected(id("a"), "mac") == "1,200\n"
+  expect updated.expected(id("b"), "mac") == "3400 M\n"
+
+  since = Ledger.of(snapshots + [approved("b", "linux", "9\n")])
+  expect since.accept(group) fails StaleReview { id: stale, .. } and stale == id("b")
+}
