@@ -157,7 +157,7 @@ fn examine(ledger: Ledger, rewrites: Rewrites, id: SnapshotId, change: Change) -
   )
 
   after = change.after else return Finding { pattern: :obsolete }
-  before = change.before else return examine_new(ledger.variants(id), after)
+  before = change.before else return examine_new(ledger.variants(id), rewrites, after)
   rewritten = rewrites.rewrite(before)
   made = replacements.between(rewritten?.text else before, after)
   Finding { pattern: :changed(made), is_rewritten: rewritten is not none, basis: rewritten }
@@ -165,15 +165,21 @@ fn examine(ledger: Ledger, rewrites: Rewrites, id: SnapshotId, change: Change) -
 
 // Comparing with another platform's text keeps the first run on a platform from making a group for
 // every snapshot.
-fn examine_new(variants: [Variant], text: Str) -> Finding {
+fn examine_new(variants: [Variant], rewrites: Rewrites, text: Str) -> Finding {
   proved require every variant in variants { not variant.platforms.is_empty() }
 
-  model = variants.first_where(variant => variant.text == text)
+  if variants.first_where(variant => variant.text == text) is some(same) {
+    return Finding { pattern: :ported(from: same.platforms[0], replacements: []) }
+  }
+
+  model = variants.first_where(variant => rewrites.rewrite(variant.text)?.text == text)
     else variants.first()
     else return Finding { pattern: :new(text) }
-  made = replacements.between(model.text, text)
-  basis = if made.is_empty() { none } else { Basis { text: model.text } }
-  Finding { pattern: :ported(from: model.platforms[0], replacements: made), basis }
+  rewritten = rewrites.rewrite(model.text)
+  is_rewritten = rewritten is not none
+  basis = rewritten else Basis { text: model.text }
+  made = replacements.between(basis.text, text)
+  Finding { pattern: :ported(from: model.platforms[0], replacements: made), is_rewritten, basis }
 }
 
 // Whether a group's pattern, with the rewrites if it's rewritten, tells the whole of one change.
@@ -187,18 +193,31 @@ internal spec fn is_true_of(
   after = change.after else return kind.pattern is :obsolete and not kind.is_rewritten
   match kind.pattern {
     :changed(made) => change.before is some(before)
-      and kind.is_rewritten == (applied(rewrites.in_order, before) != before)
-      and accounts_for(made, applied(rewrites.in_order, before), after)
+      and is_compared_right(kind.is_rewritten, made, rewrites, before, after)
     :new(text) => change.before is none
       and not kind.is_rewritten
       and after == text
       and every platform: Text { ledger.expected(id, platform) is none }
     :ported(from, made) => change.before is none
-      and not kind.is_rewritten
       and ledger.expected(id, from) is some(model)
-      and accounts_for(made, model, after)
+      and is_compared_right(kind.is_rewritten, made, rewrites, model, after)
     :obsolete => false
   }
+}
+
+// Whether `made` is all that remains between what the rewrites make of a text and an output. A text
+// that's the very same as the output is left as it is.
+spec fn is_compared_right(
+  is_rewritten: Bool,
+  made: [Replacement],
+  rewrites: Rewrites,
+  original: Str,
+  output: Str,
+) -> Bool {
+  compared = if original == output { original } else { applied(rewrites.in_order, original) }
+  is_rewritten == (compared != original)
+    and accounts_for(made, compared, output)
+    and made.is_empty() == (compared == output)
 }
 
 // Whether no two of the groups are of the same kind, or have a snapshot in common.

@@ -115,3 +115,65 @@ test "an explained group is accepted for other platforms, or is stale, like any 
   since = Ledger.of(snapshots + [approved("b", "linux", "9\n")])
   expect since.accept(group) fails StaleReview { id: stale, .. } and stale == id("b")
 }
+
+fn three_ports() -> Ledger {
+  Ledger.of([
+    approved("a", "linux", "1200 L\n"),
+    approved("a", "mac", "1200 M\n"),
+    approved("b", "linux", "3400\n"),
+    approved("b", "mac", "3400\n"),
+    approved("c", "linux", "5600\n"),
+    approved("c", "mac", "5,600\n"),
+  ])
+}
+
+test "a ported snapshot prefers the same text, and then one that the rewrites explain" {
+  ledger = three_ports()
+  run = run_on("windows", [
+    output("a", "1,200 M\n"),
+    output("b", "3,400\n"),
+    output("c", "5,600\n"),
+  ])
+  review = Review.of(ledger, run, Rewrites.of([thousands()]))
+  expect tests_by_group(review) == [["a"], ["b"], ["c"]]
+  expect review.groups.map(group => (group.pattern, group.is_rewritten, group.is_explained())) == [
+    (:ported(from: "mac", replacements: []), true, true),
+    (:ported(from: "linux", replacements: []), true, true),
+    (:ported(from: "mac", replacements: []), false, false),
+  ]
+
+  var updated = ledger
+  for group in review.groups { updated = updated.accept(group) }
+  expect Review.of(updated, run).is_clean()
+  for snapshot in ledger.ids() {
+    for platform in ["linux", "mac"] {
+      expect updated.expected(snapshot, platform) == ledger.expected(snapshot, platform)
+    }
+  }
+
+  plain = Review.of(ledger, run).groups[0]
+  expect plain.pattern is :ported(from: "linux", replacements: _)
+  expect plain.report().contains("In a:\n  @@ -1 +1 @@\n  -1200 L\n  +1,200 M\n")
+}
+
+test "a ported snapshot that nothing explains is compared with the first platform's rewritten text" {
+  run = run_on("windows", [output("a", "1,200 W\n")])
+  group = Review.of(three_ports(), run, Rewrites.of([thousands()])).groups[0]
+  expect group.is_rewritten and not group.is_explained()
+  expect group.pattern
+    == :ported(from: "linux", replacements: [Replacement { removed: "L", added: "W" }])
+  expect group.report().contains("In a:\n  @@ -1 +1 @@\n  -1,200 L\n  +1,200 W\n")
+}
+
+test "a platform's very same text isn't rewritten, though the rewrites would alter it" {
+  run = run_on("windows", [output("a", "1200 M\n")])
+  expect Review.of(three_ports(), run, Rewrites.of([thousands()])) == Review.of(three_ports(), run)
+}
+
+test "explained ported snapshots stay apart from explained changed ones" {
+  ledger = Ledger.of([approved("a", "linux", "1200\n"), approved("b", "mac", "3400\n")])
+  run = run_on("mac", [output("a", "1,200\n"), output("b", "3,400\n")])
+  review = Review.of(ledger, run, Rewrites.of([thousands()]))
+  expect tests_by_group(review) == [["a"], ["b"]]
+  expect review.groups.all(group => group.is_explained())
+}
