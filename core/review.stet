@@ -3,7 +3,7 @@
 import ./groups { Change, Group }
 import ./ledger { Ledger, SnapshotId }
 import ./report
-import ./rewrites { Rewrites }
+import ./rewrites { Rewrites, applied }
 
 // A text that a test produced.
 pub data Output { id: SnapshotId, text: Text }
@@ -35,6 +35,8 @@ pub type Review {
   pub readonly statuses: Map<SnapshotId, Status>,
   // Every snapshot that's new, changed or obsolete is in one of these. The largest comes first.
   pub readonly groups: List<Group>,
+  // The matching snapshots whose texts are rewritten, in order. The change didn't reach them.
+  pub readonly missed: List<SnapshotId>,
 }
 
 // Rewrites affect how changes are grouped, and never a mark or what accepting stores.
@@ -87,6 +89,12 @@ pub fn Review.of(ledger: Ledger, run: Run, rewrites: Rewrites = Rewrites.new()) 
   claim if succeeds { groups.are_apart(result.groups) }
   claim if succeeds { groups.is_largest_first(result.groups) }
 
+  claim if succeeds {
+    every id: SnapshotId {
+      result.missed.has(id) == is_missed(ledger, rewrites, run.platform, result.statuses, id)
+    }
+  }
+
   // A run passes exactly when nothing in it needs review.
   claim if succeeds {
     result.is_clean() == every _, status in result.statuses { status is :matching | :unchecked }
@@ -123,7 +131,8 @@ pub fn Review.of(ledger: Ledger, run: Run, rewrites: Rewrites = Rewrites.new()) 
     statuses.get(group.changes.key_at(0)) is some(:new | :changed | :obsolete)
   }
 
-  Review { platform: run.platform, statuses, groups: gathered }
+  missed = find_missed(ledger, rewrites, run.platform, statuses)
+  Review { platform: run.platform, statuses, groups: gathered, missed }
 }
 
 // Lists the snapshots that have a status, in order.
@@ -171,6 +180,24 @@ fn status_of(approved: Str?, received: Str?, has_finished: Bool) -> Status? {
   }
 }
 
+fn find_missed(
+  ledger: Ledger,
+  rewrites: Rewrites,
+  platform: Str,
+  statuses: Map<SnapshotId, Status>,
+) -> List<SnapshotId> {
+  claim every id: SnapshotId {
+    result.has(id) == is_missed(ledger, rewrites, platform, statuses, id)
+  }
+
+  if rewrites.in_order.is_empty() { return [] }
+
+  statuses.filter_map((id, status) => {
+    if status != :matching { return none }
+    if rewrites.rewrite(try ledger.expected(id, platform)) is none { none } else { id }
+  })
+}
+
 // The claims above are written in these terms.
 
 spec fn has_conflict(outputs: [Output]) -> Bool {
@@ -211,4 +238,16 @@ spec fn is_marked_right(ledger: Ledger, run: Run, id: SnapshotId, status: Status
     some(:unchecked) => is_approved and not has_output and not run.finished.has(id.test)
     none => not is_approved and not has_output
   }
+}
+
+spec fn is_missed(
+  ledger: Ledger,
+  rewrites: Rewrites,
+  platform: Str,
+  statuses: Map<SnapshotId, Status>,
+  id: SnapshotId,
+) -> Bool {
+  statuses.get(id) == :matching
+    and ledger.expected(id, platform) is some(text)
+    and applied(rewrites.in_order, text) != text
 }

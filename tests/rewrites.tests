@@ -177,3 +177,31 @@ test "explained ported snapshots stay apart from explained changed ones" {
   expect tests_by_group(review) == [["a"], ["b"]]
   expect review.groups.all(group => group.is_explained())
 }
+
+test "a matching snapshot that the change didn't reach is missed, and an unchecked one isn't" {
+  ledger = Ledger.of([
+    approved("a", "linux", "1200 red\n"),
+    approved("b", "linux", "12 red\n"),
+    approved("c", "linux", "1300\n"),
+    approved("d", "linux", "1400\n"),
+  ])
+
+  rewrites = Rewrites.of([thousands()])
+  outputs = [output("a", "1,200 blue\n"), output("b", "12 blue\n"), output("c", "1300\n")]
+  review = Review.of(ledger, run_on("linux", outputs), rewrites)
+  expect review.missed == [id("c")] and review.marked(:matching) == [id("c")]
+  expect review.marked(:unchecked) == [id("d")]
+  expect tests_by_group(review) == [["a"], ["b"]]
+
+  alone = Review.of(ledger, run_on("linux", [output("c", "1300\n")]), rewrites)
+  expect alone.is_clean() and alone.missed == [id("c")]
+}
+
+test "missed snapshots are in order, and leave out those that the rewrites leave as they were" {
+  review = review_of(
+    [("d", "1400", "1400"), ("c", "x", "x"), ("b", "14", "14"), ("a", "1300", "1300")],
+    [thousands(), replacing("there", "x", "y"), replacing("back", "y", "x")],
+  )
+
+  expect review.missed == [id("a"), id("d")]
+}
