@@ -5,6 +5,7 @@ import diff
 import unicode
 import ./groups { Group }
 import ./comparison { Replacement }
+import ./ledger { SnapshotId }
 import ./review { Review, Status }
 
 const context_lines = 2
@@ -16,18 +17,68 @@ internal fn summary(review: Review) -> Text {
 
 internal fn describe(group: Group) -> Text {
   count = group.changes.size
+  how = if group.is_rewritten { "rewriting, and then replacing" } else { "replacing" }
   var lines: List<Text> = match group.pattern {
-    :changed(made) => ["{count} changed, by replacing:"] + listed(made) + example(group)
+    :changed(_) if group.is_explained() =>
+      ["{count} changed, explained by rewriting:"] + explanation(group)
+    :changed(made) => ["{count} changed, by {how}:"] + remainder(group, made)
     :new(_) => ["{count} new"] + example(group)
+    :ported(from, _) if group.is_explained() =>
+      ["{count} new, as on {visible(from)} but explained by rewriting:"] + explanation(group)
     :ported(from, made) if made.is_empty() => ["{count} new, the same as on {visible(from)}"]
     :ported(from, made) =>
-      ["{count} new, as on {visible(from)} but replacing:"] + listed(made) + example(group)
+      ["{count} new, as on {visible(from)} but {how}:"] + remainder(group, made)
     :obsolete => ["{count} obsolete"]
   }
 
   lines.push("Snapshots:")
   for id, _ in group.changes { lines.push("  " + visible("{id}")) }
   lines.join("\n")
+}
+
+// Shows what each rewrite did, one at a time.
+fn explanation(group: Group) -> List<Text> {
+  effects = effects_on(group)
+  examples = effects.flat_map(effect => {
+    diff_lines(visible("{effect.first}, by {effect.name}"), effect.before, effect.after)
+  })
+
+  counted(effects) + examples
+}
+
+// Shows only the differences that no rewrite made.
+fn remainder(group: Group, made: [Replacement]) -> List<Text> {
+  var lines = listed(made)
+  if group.is_rewritten { lines += ["Rewrites:"] + counted(effects_on(group)) }
+  lines + example(group)
+}
+
+fn counted(effects: [Effect]) -> List<Text> {
+  effects.map(effect => "  {visible(effect.name)} altered {effect.count}")
+}
+
+// How many of a group's snapshots a rewrite altered, and what it did to the first of them.
+data Effect { place: Int, name: Text, count: Int, first: SnapshotId, before: Text, after: Text }
+
+// Lists the rewrites that altered any snapshot that's still in the group, in their own order.
+fn effects_on(group: Group) -> List<Effect> {
+  var effects = Map<Int, Effect>()
+  for id, basis in group.bases {
+    for alteration in basis.alterations {
+      edit effect = effects.get_or_insert_by(alteration.place, () => Effect {
+        place: alteration.place,
+        name: alteration.name,
+        count: 0,
+        first: id,
+        before: alteration.before,
+        after: basis.text_after(alteration),
+      })
+
+      effect.count += 1
+    }
+  }
+
+  effects.values().sorted_by(effect => effect.place)
 }
 
 fn listed(made: [Replacement]) -> List<Text> {
@@ -42,8 +93,12 @@ fn example(group: Group) -> List<Text> {
   id = group.changes.key_at(0)
   change = group.changes.value_at(0)
   compared = group.bases.get(id)?.text else change.before else ""
-  name = visible("{id}")
-  hunks = diff.unified(compared, change.after else "", context_lines).utf8_lossy()
+  diff_lines(visible("{id}"), compared, change.after else "")
+}
+
+// `name` is already escaped.
+fn diff_lines(name: Str, before: Str, after: Str) -> List<Text> {
+  hunks = diff.unified(before, after, context_lines).utf8_lossy()
   if hunks.is_empty() { return ["The text of {name} is empty."] }
 
   lines = hunks.trim_suffix("\n").split('\n').list()

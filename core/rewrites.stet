@@ -31,8 +31,17 @@ pub fn Rewrites.of(rewrites: [Rewrite]) -> Rewrites fails DuplicateRewrite {
   Rewrites { in_order: rewrites }
 }
 
-// The text that an output is compared with, where that's neither its approved text nor itself.
-internal data Basis { text: Text }
+// The text that an output is compared with, where that isn't its approved text, and the rewrites
+// that led to it.
+internal data Basis { text: Text, alterations: List<Alteration> = [] }
+
+// A rewrite that altered a text, its place among the rewrites, and the text that it was given.
+internal data Alteration { place: Int, name: Text, before: Text }
+
+// Returns the text as one of the alterations left it.
+internal fn Basis.text_after(self, alteration: Alteration) -> Str {
+  @alterations.first_where(next => next.place > alteration.place)?.before else @text
+}
 
 // Returns none if the text isn't rewritten, which is also so if one rewrite undoes another.
 internal fn Rewrites.rewrite(self, original: Str) -> Basis? {
@@ -41,14 +50,19 @@ internal fn Rewrites.rewrite(self, original: Str) -> Basis? {
 
   if @in_order.is_empty() { return none }
 
-  var text: Text = original
+  var text: Text = original, alterations = List<Alteration>()
   for place, rewrite in @in_order {
     invariant text == applied(@in_order[..place], original)
 
-    text = rewrite.apply(text)
+    altered = rewrite.apply(text)
+    if altered != text {
+      alterations.push(Alteration { place, name: rewrite.name, before: text })
+    }
+
+    text = altered
   }
 
-  if text == original { none } else { Basis { text } }
+  if text == original { none } else { Basis { text, alterations } }
 }
 
 // What some rewrites make of a text. The limit is that on any text in a running program.

@@ -1,9 +1,9 @@
 import approvals {
-  ConflictingOutputs, ConflictingSnapshots, Ledger, Output, Replacement, Review, Run, Snapshot,
-  StaleReview,
+  ConflictingOutputs, ConflictingSnapshots, Ledger, Output, Replacement, Review, Rewrites, Run,
+  Snapshot, StaleReview,
 }
 import unicode
-import ./helpers { approved, id, only_group, output, review_of, run_on }
+import ./helpers { approved, euro, id, only_group, output, replacing, review_of, run_on, thousands }
 
 fn report_of_new(text: Str) -> Text {
   only_group(Ledger.new(), run_on("linux", [output("a", text)])).report()
@@ -72,6 +72,128 @@ test "a ported example starts from the other platform's text, whichever snapshot
   expect group.report().contains("In a:\n  @@ -1 +1 @@\n  -src/a\n  +src:a\n")
   expect group.without([id("a")]).report().contains("In b:\n  @@ -1 +1 @@\n  -doc/b\n  +doc:b\n")
   expect group.without([id("a")]) == only_group(ledger, run_on("windows", [output("b", "doc:b\n")]))
+}
+
+test "an explained group's report counts and shows each rewrite, whatever is left out" {
+  group = review_of(
+    [("a", "1300\n", "1,300\n"), ("b", "$5\n", "€5\n"), ("c", "$1200\n", "€1,200\n")],
+    [thousands(), euro()],
+  ).groups[0]
+
+  expect group.report() == """
+    3 changed, explained by rewriting:
+      thousands altered 2
+      euro altered 2
+    In a, by thousands:
+      @@ -1 +1 @@
+      -1300
+      +1,300
+    In b, by euro:
+      @@ -1 +1 @@
+      -$5
+      +€5
+    Snapshots:
+      a
+      b
+      c
+    """
+
+  expect group.without([id("a")]).report() == """
+    2 changed, explained by rewriting:
+      thousands altered 1
+      euro altered 2
+    In c, by thousands:
+      @@ -1 +1 @@
+      -$1200
+      +$1,200
+    In b, by euro:
+      @@ -1 +1 @@
+      -$5
+      +€5
+    Snapshots:
+      b
+      c
+    """
+
+  expect not group.without([id("a"), id("c")]).report().contains("thousands")
+  expect group.without([id("a"), id("b")])
+    .report()
+    .contains("In c, by euro:\n  @@ -1 +1 @@\n  -$1,200\n  +€1,200\n")
+  expect group.without([id("a"), id("b"), id("c")]).report()
+    == "0 changed, explained by rewriting:\nSnapshots:"
+}
+
+test "any other rewritten group's report counts the rewrites, and shows only what remains" {
+  group = review_of(
+    [("a", "$1200\nred\n", "€1,200\nblue\n"), ("b", "red 3400\n", "blue 3,400\n")],
+    [replacing("unused", "?", "!"), thousands(), euro()],
+  ).groups[0]
+
+  expect group.report() == """
+    2 changed, by rewriting, and then replacing:
+      "red" with "blue"
+    Rewrites:
+      thousands altered 2
+      euro altered 1
+    In a:
+      @@ -1,2 +1,2 @@
+       €1,200
+      -red
+      +blue
+    Snapshots:
+      a
+      b
+    """
+
+  expect group.without([id("a")])
+    .report()
+    .contains("Rewrites:\n  thousands altered 1\nIn b:\n  @@ -1 +1 @@\n  -red 3,400\n")
+}
+
+test "a rewritten ported group's report names the platform too" {
+  ledger = Ledger.of([approved("a", "mac", "1200\n"), approved("b", "mac", "3400 M\n")])
+  run = run_on("linux", [output("a", "1,200\n"), output("b", "3,400 L\n")])
+  review = Review.of(ledger, run, Rewrites.of([thousands()]))
+  expect review.groups.map(group => group.report()) == [
+    """
+      1 new, as on mac but explained by rewriting:
+        thousands altered 1
+      In a, by thousands:
+        @@ -1 +1 @@
+        -1200
+        +1,200
+      Snapshots:
+        a
+      """,
+    """
+      1 new, as on mac but rewriting, and then replacing:
+        "M" with "L"
+      Rewrites:
+        thousands altered 1
+      In b:
+        @@ -1 +1 @@
+        -3,400 M
+        +3,400 L
+      Snapshots:
+        b
+      """,
+  ]
+}
+
+test "a rewrite counts even if a later one undoes it" {
+  rewrites = [replacing("there", "x", "y"), replacing("back", "y", "x"), euro()]
+  report = review_of([("a", "x $\n", "x €\n")], rewrites).groups[0].report()
+  expect report.contains("\n  there altered 1\n  back altered 1\n  euro altered 1\n")
+  expect report.contains("In a, by back:\n  @@ -1 +1 @@\n  -y $\n  +x $\n")
+}
+
+test "a rewrite's name and its example are escaped like any others" {
+  rewrite = replacing("tab\u{1b}\u{200b}\n", " ", "\t")
+  review = review_of([("a", "x y\n", "x\ty\n"), ("b", "x y\n", "x\tz\n")], [rewrite])
+  [explained, other] = review.groups.map(group => group.report()) else panic("expected two groups")
+  expect [explained, other].all(report => report.contains(`  tab\u{1b}\u{200b}\n altered 1`))
+  expect explained.contains(`In a, by tab\u{1b}\u{200b}\n, with escapes:`)
+  expect explained.contains(`+x\ty`)
 }
 
 test "a change of line endings can be seen" {
