@@ -1,12 +1,13 @@
 // Laws about several calls. This file is only here for its proofs, and the package's users can't
 // import it.
-import ./approvals { Ledger, Pattern, Review, Run, SnapshotId, StaleReview }
+import ./approvals { Group, Ledger, Review, Rewrites, Run, SnapshotId, StaleReview }
 import ./core/comparison { accounts_for }
 import ./core/ledger { equal_by_texts }
+import ./core/rewrites { applied }
 
 // A caller who accepts every group unread approves the whole run, but can't harm what the run had
-// no say in.
-pub fn accept_everything(ledger: Ledger, run: Run, also_for: [Text]) -> Ledger {
+// no say in. The rewrites make no difference to that.
+pub fn accept_everything(ledger: Ledger, run: Run, rewrites: Rewrites, also_for: [Text]) -> Ledger {
   // Accepting one group never makes another of the same review stale.
   claim never fails StaleReview
 
@@ -41,7 +42,7 @@ pub fn accept_everything(ledger: Ledger, run: Run, also_for: [Text]) -> Ledger {
   }
 
   var updated = ledger
-  review = Review.of(ledger, run)
+  review = Review.of(ledger, run, rewrites)
   groups = review.groups
   for at, group in groups {
     invariant every done in groups[..at] {
@@ -79,38 +80,99 @@ pub fn accept_everything(ledger: Ledger, run: Run, also_for: [Text]) -> Ledger {
   updated
 }
 
-// A reviewer reads only a group's pattern, leaves some snapshots out, and accepts the rest into a
-// ledger that may have changed since the review.
+// A reviewer reads only a group's pattern and whether it's rewritten, leaves some snapshots out,
+// and accepts the rest into a ledger that may have changed since the review.
 pub fn accept_by_pattern(
   reviewed: Ledger,
   run: Run,
+  rewrites: Rewrites,
   pick: Size,
   left_out: [SnapshotId],
   current: Ledger,
   also_for: [Text],
-) -> (Pattern, Ledger)? {
+) -> (Group, Ledger)? {
   // On any platform, a text is either as it was or has changed just as the pattern said.
-  claim if succeeds and result is some((pattern, updated)) {
+  claim if succeeds and result is some((group, updated)) {
     every id: SnapshotId, platform: Text {
       had = current.expected(id, platform)
       now = updated.expected(id, platform)
       now == had
-        or (not left_out.has(id) and match pattern {
-          :changed(made) =>
-            had is some(before) and now is some(after) and accounts_for(made, before, after)
+        or (not left_out.has(id) and match group.pattern {
+          :changed(made) => had is some(before)
+            and now is some(after)
+            and accounts_for(made, compared(group, rewrites, before), after)
           :new(text) => had is none and now == text
           :ported(from, made) => had is none
             and reviewed.expected(id, from) is some(model)
             and now is some(after)
-            and accounts_for(made, model, after)
+            and accounts_for(made, compared(group, rewrites, model), after)
           :obsolete => now is none and platform == run.platform and run.finished.has(id.test)
         })
     }
   }
 
-  review = Review.of(reviewed, run)
-  group = (try review.groups.get(pick)).without(left_out)
-  (group.pattern, current.accept(group, also_for))
+  review = Review.of(reviewed, run, rewrites)
+  picked = (try review.groups.get(pick)).without(left_out)
+  (picked, current.accept(picked, also_for))
+}
+
+spec fn compared(group: Group, rewrites: Rewrites, text: Str) -> Str {
+  require text.size <= Size.max_items()
+
+  if group.is_rewritten { applied(rewrites.in_order, text) } else { text }
+}
+
+// A reviewer who trusts the rewrites accepts an explained group unread.
+pub fn pick_group(
+  ledger: Ledger,
+  run: Run,
+  rewrites: Rewrites,
+  pick: Size,
+  left_out: [SnapshotId],
+) -> Group? {
+  // The rewrites turn the approved text, or the named platform's, into exactly the output.
+  claim if succeeds and result is some(group) and group.is_explained() {
+    source = if group.pattern is :ported(from, _) { from } else { run.platform }
+    every id, _ in group.changes {
+      ledger.expected(id, source) is some(text) and any output in run.outputs {
+        output.id == id and output.text == applied(rewrites.in_order, text)
+      }
+    }
+  }
+
+  // A changed snapshot that they do explain is never put in any other kind of group.
+  claim if succeeds and result is some(group) {
+    every _, change in group.changes {
+      if change.before is some(text) and change.after == applied(rewrites.in_order, text) {
+        group.is_explained() and group.pattern is :changed(_)
+      }
+    }
+  }
+
+  review = Review.of(ledger, run, rewrites)
+  whole = try review.groups.get(pick)
+  prove every id, change in whole.changes {
+    change.after is none
+      or any output in run.outputs { output.id == id and change.after == output.text }
+  }
+
+  prove if whole.is_explained() {
+    from = if whole.pattern is :ported(other, _) { other } else { run.platform }
+    every id, change in whole.changes {
+      ledger.expected(id, from) is some(text) and change.after == applied(rewrites.in_order, text)
+    }
+  }
+
+  whole.without(left_out)
+}
+
+// Rewrites never change a snapshot's mark.
+pub fn with_and_without(ledger: Ledger, run: Run, rewrites: Rewrites) -> (Review, Review) {
+  claim if succeeds {
+    every id: SnapshotId { result.0.statuses.get(id) == result.1.statuses.get(id) }
+  }
+
+  (Review.of(ledger, run, rewrites), Review.of(ledger, run))
 }
 
 // A saved ledger is never refused, and reads back with every text exactly as it was.

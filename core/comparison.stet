@@ -31,6 +31,13 @@ pub proof fn nothing_listed_means_equal(before: [u8], after: [u8]) {
   claim before == after
 }
 
+pub proof fn equal_needs_nothing_listed(text: Str) {
+  require text.size <= Size.max_items()
+  claim accounts_for([], text, text)
+
+  prove is_shown_by(Cuts { pieces: [Replacement { removed: text, added: text }] }, [], text, text)
+}
+
 // No byte appears or vanishes unless a replacement has it.
 pub proof fn every_new_or_lost_byte_is_listed(made: [Replacement], before: [u8], after: [u8]) {
   require accounts_for(made, before, after)

@@ -1,7 +1,7 @@
 // Gathers the changes that are alike, so that they can be reviewed and accepted together.
 
 import ./ledger { Ledger, SnapshotId, Variant }
-import ./comparison { Replacement, accounts_for }
+import ./comparison { Replacement, accounts_for, equal_needs_nothing_listed }
 import ./replacements
 import ./report
 import ./rewrites { Basis, Rewrites, applied }
@@ -123,9 +123,10 @@ internal fn gather(
     pattern: kind.pattern,
     is_rewritten: kind.is_rewritten,
     changes: members,
-    bases: take_bases(edit bases, members),
+    bases: Map(),
   })
 
+  for edit group in groups { group.bases = take_bases(edit bases, group.changes) }
   prove are_apart(groups)
   groups.sort_by(group => -group.changes.size)
   groups
@@ -169,6 +170,7 @@ fn examine_new(variants: [Variant], rewrites: Rewrites, text: Str) -> Finding {
   proved require every variant in variants { not variant.platforms.is_empty() }
 
   if variants.first_where(variant => variant.text == text) is some(same) {
+    proof equal_needs_nothing_listed(text)
     return Finding { pattern: :ported(from: same.platforms[0], replacements: []) }
   }
 
@@ -200,13 +202,16 @@ internal spec fn is_true_of(
       and every platform: Text { ledger.expected(id, platform) is none }
     :ported(from, made) => change.before is none
       and ledger.expected(id, from) is some(model)
-      and is_compared_right(kind.is_rewritten, made, rewrites, model, after)
+      and if model == after {
+        made.is_empty() and not kind.is_rewritten and accounts_for(made, model, after)
+      } else {
+        is_compared_right(kind.is_rewritten, made, rewrites, model, after)
+      }
     :obsolete => false
   }
 }
 
-// Whether `made` is all that remains between what the rewrites make of a text and an output. A text
-// that's the very same as the output is left as it is.
+// Whether `made` is all that remains between what the rewrites make of a text and an output.
 spec fn is_compared_right(
   is_rewritten: Bool,
   made: [Replacement],
@@ -214,7 +219,7 @@ spec fn is_compared_right(
   original: Str,
   output: Str,
 ) -> Bool {
-  compared = if original == output { original } else { applied(rewrites.in_order, original) }
+  compared = applied(rewrites.in_order, original)
   is_rewritten == (compared != original)
     and accounts_for(made, compared, output)
     and made.is_empty() == (compared == output)

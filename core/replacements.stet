@@ -2,12 +2,20 @@
 
 import diff
 import unicode
-import ./comparison { Comparison, Replacement, accounts_for }
+import ./comparison {
+  Comparison, Replacement, accounts_for, equal_needs_nothing_listed, nothing_listed_means_equal,
+}
 
 // Lists the different replacements that turn `before` into `after`, in order. It leaves out where
 // and how often each is made, since those vary among the texts that one formatting change touches.
 pub fn between(before: Str, after: Str) -> List<Replacement> {
   claim accounts_for(result, before, after)
+  claim result.is_empty() == (before == after)
+
+  if before == after {
+    proof equal_needs_nothing_listed(before)
+    return []
+  }
 
   old_lines = lines_with_endings(before)
   new_lines = lines_with_endings(after)
@@ -23,7 +31,9 @@ pub fn between(before: Str, after: Str) -> List<Replacement> {
     compare_by_position(edit found, old_lines[old_end..], new_lines[new_end..])
   }
 
-  found.finish()
+  made = found.finish()
+  prove if made.is_empty() { before == after } by { nothing_listed_means_equal(before, after) }
+  made
 }
 
 // Whether only punctuation and line endings differ. A line diff would go wrong there, since a `}`
