@@ -1,10 +1,15 @@
 // Plays out histories in which reviews from several platforms pile up and are accepted in any
 // order, against a plain table that's written from the spec.
-import approvals { Change, Group, Ledger, Output, Review, Run, SnapshotId, StaleReview, Status }
+import approvals {
+  Change, Group, Ledger, Output, Pattern, Replacement, Review, Rewrite, Rewrites, Run, SnapshotId,
+  StaleReview, Status,
+}
+import ./helpers { review_of }
 
 // There are few of everything, so that steps often meet.
 type Platform = linux | mac | windows
 type Wording = plain | quoted | longer
+type Edit = quote | unquote | lengthen | only_first
 
 table Slot | test: Str | label: Str {
   first    | "a"       | "1"
@@ -13,7 +18,7 @@ table Slot | test: Str | label: Str {
 }
 
 type Step =
-  | run_tests(Platform, List<(Slot, Wording)>, finished: List<Slot>)
+  | run_tests(Platform, List<(Slot, Wording)>, finished: List<Slot>, edits: List<Edit>)
   | accept_group(pick: u8, also_for: List<Platform>, left_out: Slot?)
   | save_and_load
 
@@ -26,6 +31,22 @@ fn text_of(slot: Slot, wording: Wording) -> Text {
     :quoted => "'{slot.name}'\n"
     :longer => "{slot.name}\nmore\n"
   }
+}
+
+// These turn some wordings into others, undo one another, and leave some texts alone.
+fn edited(text: Str, change: Edit) -> Text {
+  match change {
+    :quote => "'" + text.replace("\n", "'\n")
+    :unquote => text.replace("'", "")
+    :lengthen => text + "more\n"
+    :only_first => text.replace("first\n", "'first'\n")
+  }
+}
+
+fn rewritten(text: Str, edits: [Edit]) -> Text {
+  var result: Text = text
+  for change in edits { result = edited(result, change) }
+  result
 }
 
 type Model = Map<(SnapshotId, Text), Text>
@@ -43,7 +64,56 @@ fn model_status(model: Model, run: Run, id: SnapshotId) -> Status? {
   if run.finished.has(id.test) { :obsolete } else { :unchecked }
 }
 
-fn expect_review(review: Review, model: Model, run: Run) {
+// The usual rules, as a review with no rewrites follows them.
+fn replacements_between(before: Str, after: Str) -> List<Replacement> {
+  if before == after { return [] }
+  :changed(made) = review_of([("a", before, after)]).groups[0].pattern else panic("not changed")
+  made
+}
+
+// Returns the pattern of an output's group, and the text that's rewritten for it, if one is.
+fn model_group(model: Model, platform: Str, output: Output, edits: [Edit]) -> (Pattern, Text?) {
+  texts = Platform.all
+    .map(other => other.name)
+    .sorted()
+    .filter_map(name => model.get((output.id, name)).map(text => (copy name, copy text)))
+  if texts.first_where(((_, text)) => text == output.text) is some((from, _))
+      and not model.has((output.id, platform)) {
+    return (:ported(from, replacements: []), none)
+  }
+
+  (source, original) = texts.first_where(((name, _)) => name == platform)
+    else texts.first_where(((_, text)) => rewritten(text, edits) == output.text)
+    else texts.first()
+    else return (:new(output.text), none)
+  compared = rewritten(original, edits)
+  made = replacements_between(compared, output.text)
+  (
+    if source == platform { :changed(made) } else { :ported(from: source, replacements: made) },
+    if compared == original { none } else { original },
+  )
+}
+
+fn expect_group(group: Group, model: Model, edits: [Edit]) {
+  var originals = List<Text>()
+  for id, change in group.changes {
+    text = change.after else continue
+    (pattern, original) = model_group(model, group.platform, Output { id, text }, edits)
+    expect group.pattern == pattern and group.is_rewritten == (original is not none)
+    expect group.is_explained() == (original is some(was) and rewritten(was, edits) == text)
+    if original is some(was) { originals.push(was) }
+  }
+
+  report = group.report()
+  for at, change in edits {
+    count = originals.count(was => rewritten(was, edits[..at]) != rewritten(was, edits[..at + 1]))
+    expect report.contains("\n  {change.name} altered {count}\n") == (count > 0)
+    expect report.contains("\n  {change.name} altered") == (count > 0)
+    expect report.contains(", by {change.name}:\n") == (count > 0 and group.is_explained())
+  }
+}
+
+fn expect_review(review: Review, model: Model, run: Run, edits: [Edit]) {
   for slot in Slot.all {
     id = slot.id()
     status = model_status(model, run, id)
@@ -58,7 +128,14 @@ fn expect_review(review: Review, model: Model, run: Run) {
     }
   }
 
-  expect Set.of(review.groups.map(group => group.pattern)).size == review.groups.size
+  kinds = review.groups.map(group => (group.pattern, group.is_rewritten))
+  expect Set.of(kinds).size == review.groups.size
+  for group in review.groups { expect_group(group, model, edits) }
+
+  expect review.missed == Slot.all.map(slot => slot.id()).filter(id => {
+    model_status(model, run, id) == :matching
+      and rewritten(model[(id, run.platform)], edits) != model[(id, run.platform)]
+  })
 }
 
 // Returns none if the group is out of date.
@@ -83,7 +160,7 @@ test "any history of runs and acceptances agrees with a plain table" (steps: Lis
   var ledger = Ledger.new(), model = Model(), pending = List<Group>()
   for step in steps {
     match step {
-      :run_tests(platform, produced, finished) => {
+      :run_tests(platform, produced, finished, drawn) => {
         run = Run {
           platform: platform.name,
           outputs: Map.of_pairs(produced)
@@ -91,8 +168,10 @@ test "any history of runs and acceptances agrees with a plain table" (steps: Lis
           finished: finished.map(slot => copy slot.test),
         }
 
-        review = Review.of(ledger, run)
-        expect_review(review, model, run)
+        edits = Set.of(drawn).into_list()
+        rewrites = edits.map(change => Rewrite { name: change.name, apply: edited(_, change) })
+        review = Review.of(ledger, run, Rewrites.of(rewrites))
+        expect_review(review, model, run, edits)
         pending = review.groups + pending
       }
       :accept_group(pick, others, left_out) => {
