@@ -1,5 +1,5 @@
 // Runs the package on a suite far larger than three hundred snapshots, and prints how long it took.
-import approvals { Ledger, Output, Review, Run, Snapshot, SnapshotId }
+import approvals { Ledger, Output, Review, Rewrite, Rewrites, Run, Snapshot, SnapshotId }
 
 const suite_size = 10_000
 const platforms: List<Text> = ["linux", "mac", "windows"]
@@ -67,6 +67,37 @@ fn try_change(title: Str, texts: [Text], group_count: Int, change: fn(Str) -> Te
   }
 }
 
+fn replaced(text: Str, removed: Str, added: Str) -> Text { text.replace(removed, added) }
+
+// Reviews a change to every text with the rewrites that it follows, as changed and as ported, and
+// writes the reports. One output in a hundred has a mistake of its own.
+fn try_rewrites(title: Str, texts: [Text], rewrites: [Rewrite]) {
+  ledger = ledger_of(texts)
+  outputs = List.filled_by(texts.size, at => {
+    var text = copy texts[at]
+    for rewrite in rewrites { text = rewrite.apply(text) }
+    Output { id: id_of(at), text: if at % 100 == 99 { "{text}{at}" } else { text } }
+  })
+
+  for platform in ["linux", "wasm"] {
+    run = Run { platform, outputs: copy outputs, finished: [] }
+    started = Clock.monotonic()
+    review = Review.of(ledger, run, Rewrites.of(rewrites))
+    reviewed = Clock.monotonic()
+    reports = review.groups.map(group => group.report())
+    reported = Clock.monotonic()
+    Console.print(
+      "{title} on {platform}: review {reviewed - started}, report {reported - reviewed}"
+    )
+
+    mistakes = texts.size / 100
+    if reports.size != 1 + mistakes { panic("there are {reports.size} groups") }
+    explained =
+      review.groups.sum(group => if group.is_explained() { group.changes.size } else { 0 })
+    if explained != texts.size - mistakes { panic("{explained} are explained") }
+  }
+}
+
 fn main() {
   suite = List.filled_by(suite_size, seed => page(seed, 20 + seed % 30))
   try_change("no change", suite, 0, text => text)
@@ -82,4 +113,8 @@ fn main() {
   try_change("trailing commas", trees, 1, with_trailing_commas)
   try_change("no commas", trees.map(with_trailing_commas), 1, text => text.replace(",", ""))
   try_change("square brackets", trees, 1, text => text.replace("\{", "[").replace("}", "]"))
+
+  digits = List.filled_by(10, n => Rewrite { name: "digit {n}", apply: replaced(_, "{n}", "{n}_") })
+  try_rewrites("ten rewrites", suite, digits)
+  try_rewrites("one long text, rewritten", [page(1, 100_000)], digits[..1])
 }
