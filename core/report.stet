@@ -65,16 +65,17 @@ fn effects_on(group: Group) -> List<Effect> {
   var effects = Map<Int, Effect>()
   for id, basis in group.bases {
     for alteration in basis.alterations {
-      edit effect = effects.get_or_insert_by(alteration.place, () => Effect {
-        place: alteration.place,
+      place = alteration.place
+      if effects.has(place) { continue }
+
+      effects[place] = Effect {
+        place,
         name: alteration.name,
-        count: 0,
+        count: group.bases.count((_, other) => other.alterations.any(made => made.place == place)),
         first: id,
         before: alteration.before,
         after: basis.text_after(alteration),
-      })
-
-      effect.count += 1
+      }
     }
   }
 
