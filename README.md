@@ -33,6 +33,46 @@ fn main() {
 }
 ```
 
+If a change differs from one output to the next, as thousands separators do, it makes many groups.
+So state it as a *rewrite*, and see only what that doesn't explain:
+
+```stet
+import scope/approvals { Ledger, Output, Review, Rewrite, Rewrites, Run, Snapshot, SnapshotId }
+
+fn with_separators(text: Str) -> Text {
+  words = text.split(' ').map(word => word.to_int()?.with_commas() else copy word)
+  words.join(" ")
+}
+
+fn main() {
+  tea = SnapshotId { test: "tea" }
+  oil = SnapshotId { test: "oil" }
+  ledger = Ledger.of([
+    Snapshot { id: tea, platform: "linux", text: "tea 1200 yen\n" },
+    Snapshot { id: oil, platform: "linux", text: "oil 5600 yen\n" },
+  ])
+
+  run = Run {
+    platform: "linux",
+    outputs: [
+      Output { id: tea, text: "tea 1,200 yen\n" },
+      Output { id: oil, text: "oil 5,900 yen\n" },
+    ],
+    finished: ["tea", "oil"],
+  }
+
+  rewrites = Rewrites.of([Rewrite { name: "thousands", apply: with_separators }])
+  review = Review.of(ledger, run, rewrites)
+
+  // Tea is explained. Oil is in another group, where "600" with "900" remains.
+  for group in review.groups { Console.print(group.report()) }
+  for id in review.missed { Console.print("The change didn't reach {id}.") }
+}
+```
+
+**A rewrite is trusted.** The package shows that outputs follow it, not that it's right. If it has
+the same mistake as the code under test, the wrong outputs are explained too, so read its example.
+
 demo/main.stet is a small runner that keeps its ledger in a file and asks about each group. Answer
 `y` to its three new receipts, and then change their currency:
 
@@ -47,9 +87,13 @@ demo/main.stet is a small runner that keeps its ledger in a file and asks about 
 | `ledger.to_json()`, `Ledger.from_json(bytes)` | Saves and reads it, in a sorted form that suits version control. |
 | `ledger.expected(id, platform)`, `ids()`, `variants(id)` | Looks up what's approved. A variant is a text and the platforms that share it. |
 | `Review.of(ledger, run)` | Marks and groups the snapshots. Two different outputs for one snapshot fail with `ConflictingOutputs`. |
+| `Rewrites.of(rewrites)` | Puts rewrites in order for a review. Two with one name fail with `DuplicateRewrite`. |
+| `Review.of(ledger, run, rewrites)` | Gives the same marks, but groups by what the rewrites don't explain. |
+| `review.missed` | Lists, in order, the matching snapshots whose texts are rewritten. |
 | `review.statuses`, `marked(status)`, `summary()` | Gives the marks. |
 | `review.is_clean()` | Says that nothing is new, changed or obsolete. Some snapshots may be unchecked. |
 | `review.groups` | Lists the groups, largest first. Each has a `pattern`, its `changes` with both texts, and a `report()`. |
+| `group.is_rewritten`, `is_explained()` | Says that its outputs were compared with rewritten texts, and that they equal them. |
 | `group.without(ids)` | Leaves some snapshots out of a group. |
 | `ledger.accept(group)` | Returns the updated ledger, changed only for the reviewed platform. If a snapshot now has neither its old text nor its new one, it accepts nothing, and fails with `StaleReview`. |
 | `ledger.accept(group, also_for: ["mac"])` | Also updates those platforms, wherever they expected the same as the reviewed one, or like it had no text. Where they differed, they keep their variants. It never removes their snapshots. |
@@ -84,15 +128,38 @@ that general, look through the group's `changes`, and leave the wrong ones out w
 Suppose that an output has as many lines as the text that it's compared with, and that each line
 keeps its indentation and its words, so that only punctuation and line endings differ. Then its
 replacements are just those that each line makes to the old line in the same position, whether it's
-changed or ported. So outputs that differ only by the same mark, added at or removed from the ends
-of lines, are one group with that one replacement, however deeply they're nested. A word is a run
-of letters, digits and underscores, in any script.
+changed or ported. So, among snapshots whose texts aren't rewritten, outputs that differ only by the
+same mark, added at or removed from the ends of lines, are one group with that one replacement,
+however deeply they're nested. A word is a run of letters, digits and underscores, in any script.
 
 Beyond that rule, the package has to guess which lines correspond, and one change may be split
 among several groups.
 
+## Rewrites
+A rewrite's `apply` is a named function from one text to another, or a call with `_` for the text,
+such as `with_sign(_, "€")`. Rewrites are applied in turn, each to the last one's result, and a text
+is *rewritten* if the final result differs from it. They belong to one review, and are never saved.
+Accepting always stores the run's output.
+
+| Snapshot whose text is rewritten | Where it goes |
+|-|-|
+| Its output equals the result | It's *explained*. Its group is rewritten, and lists no replacements. All such changed snapshots are one group. |
+| Its output differs from the result | Its group is rewritten, and lists the replacements that remain. |
+| It's matching | It's *missed*, since the change didn't reach it. It's in no group, and the review can still be clean. |
+
+So two groups can have one pattern, if only one of them is rewritten. If you give rewrites, read
+`is_rewritten` along with `pattern`.
+
+A ported snapshot is compared with a platform that has the very same text, which is then not
+rewritten. Next comes the first platform by name whose rewritten text equals the output, and last
+the first by name. In those two cases, the rewrites are applied to its text, as above.
+
+A rewritten group's report names each rewrite that altered any of its snapshots, and says how many.
+An explained group's shows the first snapshot that each altered, before and after it. Any other
+report that lists replacements has one example, from the text that was compared to the output.
+
 ## What's proved
-These hold for every ledger and run, for calls that return.
+These hold for every ledger, run and list of rewrites, for calls that return.
 
 **Marks**
 - Each snapshot gets the mark in the table above, so none is obsolete unless its test is listed as
@@ -103,19 +170,32 @@ These hold for every ledger and run, for calls that return.
 **Groups**
 - The groups hold all the new, changed and obsolete snapshots and no others, with the ledger's and
   the run's exact texts. `without` leaves out just those that it's given.
-- No snapshot is in two groups, no two groups have the same pattern, and larger groups come first.
+- No snapshot is in two groups, and larger groups come first. No two groups have the same pattern,
+  unless just one of them is rewritten.
 - No difference hides from a group's pattern. In a changed group, each output is its approved text
   with every listed replacement made at least once, and every other byte kept. In a ported group,
-  the same goes for the text that the named platform had at the review. In a new group, each output
-  is the group's text, and no platform had one. This says nothing of where or how often a
-  replacement is made, and it's about `pattern`: printing that in a report is only tested.
+  the same goes for the text that the named platform had at the review. In a rewritten group, it
+  goes for what the rewrites make of that text. In a new group, each output is the group's text, and
+  no platform had one. This says nothing of where or how often a replacement is made, and it's about
+  `pattern`: printing that in a report is only tested.
+
+**Rewrites**
+- A snapshot is in an explained group only if the rewrites, in turn, make its approved text, or the
+  named platform's, into exactly its output. Every changed snapshot of which that's so is explained.
+- A changed snapshot's group is rewritten exactly when its approved text is. The same goes for a
+  ported one and the named platform's text, unless that's the very same as the output.
+- Rewrites change no snapshot's mark. All that's said of accepting holds whatever they are, so the
+  text that it stores is the run's output.
+- `missed` holds just the matching snapshots whose texts are rewritten.
+- `Rewrites.of` keeps the rewrites in order. It refuses them exactly when two have one name, and
+  gives such a name.
 
 **Accepting**
 - Accepting gives the group's snapshots the reviewed texts, and changes no other snapshot. Every
   platform that wasn't reviewed or named expects exactly what it did, and a named one changes only
   as described above. An acceptance is refused exactly when it's stale, and names a stale snapshot.
-- Any text that it changes, on any platform, changes as the group's pattern says, even if the ledger
-  has changed since the review.
+- Any text that it changes, on any platform, changes as the group's pattern says, after the rewrites
+  if the group is rewritten, even if the ledger has changed since the review.
 - Accepting all of a review's groups in order, into the ledger that was reviewed, is never refused.
   Every output is then the approved text, and the obsolete snapshots are gone. Even so, a snapshot
   that an unfinished test didn't produce is kept as it was, on every platform.
@@ -129,7 +209,7 @@ These hold for every ledger and run, for calls that return.
 
 **Panics**
 - No index or sum in the package can fail, and its only panics are the checks below. This doesn't
-  cover the code inside Stet's libraries, running out of memory, or the demo.
+  cover the code inside Stet's libraries, your rewrites, running out of memory, or the demo.
 
 ## What's checked on every call
 The proofs need three facts that Stet's libraries don't claim. If one were false, the call would
@@ -145,9 +225,12 @@ panic, and not give a wrong answer. That it doesn't happen is only tested.
   mark at the ends of lines is one group.
 - That a report shows every replacement, all of a new text and every snapshot's name, that it
   escapes what can't be seen, and the summary.
+- A report's examples, and its names and counts of rewrites.
 - The saved file's layout, and how a file that's been cut short, merged or edited is read or refused.
-- That equal texts share a variant, and the order of names and of equal-sized groups.
+- That equal texts share a variant, and the order of names, of missed snapshots and of equal-sized
+  groups.
 
 Speed is only measured, by test/large.stet, which sets no limit. Reviewing one formatting change to
 ten thousand snapshots of a kilobyte each takes under a second. It can take a few seconds if each
-has hundreds of unrelated changes.
+has hundreds of unrelated changes. Rewrites add the time that their own code takes, and a review
+keeps a copy of a text for each rewrite that altered it.
