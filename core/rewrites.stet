@@ -52,6 +52,7 @@ internal fn Rewrites.rewrite(self, original: Str) -> Basis? {
 
   var text: Text = original, alterations = List<Alteration>()
   for place, rewrite in @in_order {
+    // The text is what the rewrites so far make of the original.
     invariant text == applied(@in_order[..place], original)
 
     altered = rewrite.apply(text)
