@@ -1,7 +1,10 @@
 # Notes
 
 ## Open questions
-None.
+- What should a rename do when both tests have a snapshot of the same name? The ticket doesn't say.
+  If a platform has a different text under each, one of them would be lost, against rule 1 or 11. So
+  the whole rename is refused, and names that snapshot, under the new name, and the platform.
+  Otherwise the two become one snapshot, with the platforms of both.
 
 ## Rules that must always hold
 1. An approved snapshot changes only when I accept a change to it, and then to the text I reviewed.
@@ -20,6 +23,9 @@ None.
    platform's, into exactly its output.
 10. Rewrites never change a snapshot's mark, or the text that accepting it stores, which is always
     the run's output. They belong to one review, and are never saved.
+11. After a rename, each text that was approved under the old name is approved under the new one,
+    exactly, for the same snapshot and platform. They're the same snapshots, so rule 1 still holds.
+12. A rename leaves the snapshots of every test but those two as they were.
 
 ## Other rules
 - A deleted test looks just like a skipped one, so its snapshots are *unchecked*, and are kept. A
@@ -69,3 +75,7 @@ None.
   other is shown exactly as it is.
 - A saved ledger with another version, or with an unknown field, is refused.
 - A text that a saved ledger lists for no platform is dropped.
+- A rename leaves nothing under the old name, and no record of it. It's refused if the old name has
+  no snapshot on any platform, even if the new name is the same. A refused rename moves nothing.
+- A review from before a rename still speaks of the old name. Accepting its changed snapshots is
+  stale, its obsolete ones are already gone from there, and its new ones are stored there.
