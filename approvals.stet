@@ -19,6 +19,7 @@ pub type Variant = ledger.Variant
 pub type Ledger = ledger.Ledger
 pub type ConflictingSnapshots = ledger.ConflictingSnapshots
 pub type StaleReview = ledger.StaleReview
+pub type UnknownTest = ledger.UnknownTest
 
 pub type Output = review.Output
 pub type Run = review.Run

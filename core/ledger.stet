@@ -268,6 +268,43 @@ fn Ledger.apply(edit self, id: SnapshotId, change: Change, reviewed: Str, also_f
   @set(id, reviewed, text)
 }
 
+// A test that was to be renamed has no snapshot on any platform, so its name may be mistyped.
+pub data UnknownTest { test: Text }
+
+pub UnknownTest is Shown {
+  fn text(self) -> Text { "no test named \"{@test}\" has a snapshot" }
+}
+
+// Returns the ledger with all of a test's snapshots under a new name, on every platform.
+//
+// A test that already has that name keeps its own snapshots too. If both have a text for one
+// snapshot and platform, those have to be the same, since only an acceptance may replace one.
+pub fn Ledger.rename_test(take self, from: Str, to: Str) -> Ledger
+    fails UnknownTest | ConflictingSnapshots {
+  moving = @texts.filter_map((id, _) => if id.test == from { id } else { none })
+  if moving.is_empty() { fail UnknownTest { test: from } }
+  if from == to { return self }
+
+  // A refusal drops this half-renamed ledger. A caller who still uses theirs has passed a copy.
+  for id in moving { @move(id, SnapshotId { test: to, name: id.name }) }
+  self
+}
+
+fn Ledger.move(edit self, source: SnapshotId, target: SnapshotId) fails ConflictingSnapshots {
+  var texts = @texts.swap_remove(source) else return
+  if @texts.get(target) is some(kept) {
+    for platform, text in kept {
+      if texts.get(platform) is some(moved) and moved != text {
+        fail ConflictingSnapshots { id: target, platform }
+      }
+
+      texts[platform] = text
+    }
+  }
+
+  @texts[target] = texts
+}
+
 fn Ledger.set(edit self, id: SnapshotId, platform: Str, text: Str) {
   @texts.get_or_insert(id, Map())[platform] = text
 }
