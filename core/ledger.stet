@@ -20,7 +20,9 @@ pub data Snapshot { id: SnapshotId, platform: Text, text: Text }
 
 // Holds each snapshot's text by platform. There's no default text for other platforms to fall back
 // on, since approving one would change what they expect.
-pub type Ledger { texts: Map<SnapshotId, Map<Text, Text>> }
+//
+// Copies of a ledger share their texts, since a caller who catches a refusal makes one per call.
+pub type Ledger { texts: Map<SnapshotId, Frozen<Map<Text, Text>>> }
   // An entry with no text would make two ledgers unequal though they expect the same.
   claim every _, by_platform in @texts { not by_platform.is_empty() }
 
@@ -291,26 +293,27 @@ pub fn Ledger.rename_test(take self, from: Str, to: Str) -> Ledger
 }
 
 fn Ledger.move(edit self, source: SnapshotId, target: SnapshotId) fails ConflictingSnapshots {
-  var texts = @texts.swap_remove(source) else return
-  if @texts.get(target) is some(kept) {
-    for platform, text in kept {
-      if texts.get(platform) is some(moved) and moved != text {
-        fail ConflictingSnapshots { id: target, platform }
-      }
-
-      texts[platform] = text
-    }
+  texts = @texts.swap_remove(source) else return
+  if not @texts.has(target) {
+    @texts[target] = texts
+    return
   }
 
-  @texts[target] = texts
+  for platform, text in texts.value {
+    if @expected(target, platform) is some(kept) and kept != text {
+      fail ConflictingSnapshots { id: target, platform }
+    }
+
+    @set(target, platform, text)
+  }
 }
 
 fn Ledger.set(edit self, id: SnapshotId, platform: Str, text: Str) {
-  @texts.get_or_insert(id, Map())[platform] = text
+  @texts.get_or_insert_by(id, () => Frozen.of(Map())).edit_value(texts => texts.set(platform, text))
 }
 
 fn Ledger.remove(edit self, id: SnapshotId, platform: Str) {
   edit texts = @texts.get(id) else return
-  texts.swap_remove(platform)
+  _ = texts.edit_value(by_platform => by_platform.swap_remove(platform))
   if texts.is_empty() { @texts.swap_remove(id) }
 }

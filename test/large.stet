@@ -2,6 +2,7 @@
 import approvals { Ledger, Output, Review, Rewrite, Rewrites, Run, Snapshot, SnapshotId }
 
 const suite_size = 10_000
+const rename_count = 300
 const platforms: List<Text> = ["linux", "mac", "windows"]
 
 fn page(seed: Int, rows: Int) -> Text {
@@ -31,11 +32,11 @@ fn with_trailing_commas(text: Str) -> Text {
 
 fn id_of(number: Int) -> SnapshotId { SnapshotId { test: "test {number}" } }
 
-fn ledger_of(texts: [Text]) -> Ledger {
+fn ledger_of(texts: [Text], id_for: fn(Int) -> SnapshotId) -> Ledger {
   var snapshots = List<Snapshot>()
   for number, text in texts {
     for platform in platforms {
-      snapshots.push(Snapshot { id: id_of(number), platform, text })
+      snapshots.push(Snapshot { id: id_for(number), platform, text })
     }
   }
 
@@ -44,7 +45,7 @@ fn ledger_of(texts: [Text]) -> Ledger {
 
 // Reviews a change to every text, accepts all of it, and saves and reads the ledger.
 fn try_change(title: Str, texts: [Text], group_count: Int, change: fn(Str) -> Text) {
-  var ledger = ledger_of(texts)
+  var ledger = ledger_of(texts, id_of)
   outputs = List.filled_by(texts.size, at => Output { id: id_of(at), text: change(texts[at]) })
   run = Run { platform: "linux", outputs, finished: [] }
 
@@ -72,7 +73,7 @@ fn replaced(text: Str, removed: Str, added: Str) -> Text { text.replace(removed,
 // Reviews a change to every text with the rewrites that it follows, as changed and as ported, and
 // writes the reports. One output in a hundred has a mistake of its own.
 fn try_rewrites(title: Str, texts: [Text], rewrites: [Rewrite]) {
-  ledger = ledger_of(texts)
+  ledger = ledger_of(texts, id_of)
   outputs = List.filled_by(texts.size, at => {
     var text = copy texts[at]
     for rewrite in rewrites { text = rewrite.apply(text) }
@@ -98,6 +99,42 @@ fn try_rewrites(title: Str, texts: [Text], rewrites: [Rewrite]) {
   }
 }
 
+// Renames three hundred tests, one after another. It does so again as a caller who would carry on
+// after a refusal, and so needs the old ledger until each call returns.
+fn try_renames(title: Str, texts: [Text]) {
+  var ledger = ledger_of(texts, id_of)
+  started = Clock.monotonic()
+  for number in 0..rename_count {
+    ledger = ledger.rename_test("test {number}", "renamed {number}")
+  }
+
+  renamed = Clock.monotonic()
+  for number in 0..rename_count {
+    ledger = (copy ledger).rename_test("renamed {number}", "final {number}") catch _ { continue }
+  }
+
+  Console.print("{title}: {renamed - started}, catching refusals {Clock.monotonic() - renamed}")
+
+  if ledger.ids().size != texts.size { panic("there are {ledger.ids().size} snapshots") }
+  for number, text in texts {
+    id = if number < rename_count { SnapshotId { test: "final {number}" } } else { id_of(number) }
+    if platforms.any(platform => ledger.expected(id, platform) != text) { panic("{id} is wrong") }
+  }
+}
+
+// Renames three hundred times a test that has every snapshot.
+fn try_renaming_all(title: Str, texts: [Text]) {
+  var ledger = ledger_of(texts, number => SnapshotId { test: "test 0", name: "page {number}" })
+  started = Clock.monotonic()
+  for number in 0..rename_count {
+    ledger = ledger.rename_test("test {number}", "test {number + 1}")
+  }
+
+  Console.print("{title}: {Clock.monotonic() - started}")
+  moved = ledger.ids().count(id => id.test == "test {rename_count}")
+  if moved != texts.size { panic("{moved} were moved") }
+}
+
 fn main() {
   suite = List.filled_by(suite_size, seed => page(seed, 20 + seed % 30))
   try_change("no change", suite, 0, text => text)
@@ -117,4 +154,7 @@ fn main() {
   digits = List.filled_by(10, n => Rewrite { name: "digit {n}", apply: replaced(_, "{n}", "{n}_") })
   try_rewrites("ten rewrites", suite, digits)
   try_rewrites("one long text, rewritten", [page(1, 100_000)], digits[..1])
+
+  try_renames("renames", suite)
+  try_renaming_all("renames of one large test", suite)
 }
