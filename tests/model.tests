@@ -1,14 +1,15 @@
 // Plays out histories in which reviews from several platforms pile up and are accepted in any
-// order, against a plain table that's written from the spec.
+// order, while tests are renamed, against a plain table that's written from the spec.
 import approvals {
-  Change, Group, Ledger, Output, Pattern, Replacement, Review, Rewrite, Rewrites, Run, SnapshotId,
-  StaleReview, Status,
+  Change, ConflictingSnapshots, Group, Ledger, Output, Pattern, Replacement, Review, Rewrite,
+  Rewrites, Run, SnapshotId, StaleReview, Status, UnknownTest,
 }
 import ./helpers { review_of }
 
 // There are few of everything, so that steps often meet.
 type Platform = linux | mac | windows
 type Wording = plain | quoted | longer
+type TestName = a | b | c  // No run has the test c, so only a rename gives it snapshots.
 type Edit = quote | unquote | lengthen | only_first
 
 table Slot | test: Str | label: Str {
@@ -20,9 +21,15 @@ table Slot | test: Str | label: Str {
 type Step =
   | run_tests(Platform, List<(Slot, Wording)>, finished: List<Slot>, edits: List<Edit>)
   | accept_group(pick: u8, also_for: List<Platform>, left_out: Slot?)
+  | rename(from: TestName, to: TestName)
   | save_and_load
 
 fn Slot.id(self) -> SnapshotId { SnapshotId { test: @test, name: @label } }
+
+// A rename can give a snapshot an id that no run produces.
+fn all_ids() -> List<SnapshotId> {
+  TestName.all.flat_map(test => ["1", "2"].map(name => SnapshotId { test: test.name, name }))
+}
 
 // The slots have different texts that change in the same ways.
 fn text_of(slot: Slot, wording: Wording) -> Text {
@@ -114,8 +121,7 @@ fn expect_group(group: Group, model: Model, edits: [Edit]) {
 }
 
 fn expect_review(review: Review, model: Model, run: Run, edits: [Edit]) {
-  for slot in Slot.all {
-    id = slot.id()
+  for id in all_ids() {
     status = model_status(model, run, id)
     expect review.statuses.get(id) == status
 
@@ -156,7 +162,21 @@ fn model_accept(model: Model, group: Group, also_for: [Text]) -> Model? {
   updated
 }
 
-test "any history of runs and acceptances agrees with a plain table" (steps: List<Step>) {
+// Returns none if the old name has no snapshots, or if a text would be lost.
+fn model_rename(model: Model, from: Str, to: Str) -> Model? {
+  if not model.any(((id, _), _) => id.test == from) { return none }
+
+  var updated = Model()
+  for (id, platform), text in model {
+    key = (if id.test == from { SnapshotId { test: to, name: id.name } } else { id }, platform)
+    if updated.get(key) is some(other) and other != text { return none }
+    updated[key] = text
+  }
+
+  updated
+}
+
+test "any history of runs, acceptances and renames agrees with a plain table" (steps: List<Step>) {
   var ledger = Ledger.new(), model = Model(), pending = List<Group>()
   for step in steps {
     match step {
@@ -186,12 +206,22 @@ test "any history of runs and acceptances agrees with a plain table" (steps: Lis
           expect ledger.accept(group, also_for) fails StaleReview { .. }
         }
       }
+      :rename(from, to) => {
+        if model_rename(model, from.name, to.name) is some(updated) {
+          model = updated
+          ledger = ledger.rename_test(from.name, to.name)
+        } else if model.any(((id, _), _) => id.test == from.name) {
+          expect ledger.rename_test(from.name, to.name) fails ConflictingSnapshots { .. }
+        } else {
+          expect ledger.rename_test(from.name, to.name) fails UnknownTest { .. }
+        }
+      }
       :save_and_load => ledger = Ledger.from_json(ledger.to_json())
     }
 
-    for slot in Slot.all {
+    for id in all_ids() {
       for platform in Platform.all {
-        expect ledger.expected(slot.id(), platform.name) == model.get((slot.id(), platform.name))
+        expect ledger.expected(id, platform.name) == model.get((id, platform.name))
       }
     }
 
