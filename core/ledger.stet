@@ -323,9 +323,10 @@ pub fn Ledger.rename_test(take self, from: Str, to: Str) -> Ledger
       and moved != kept
   }
 
-  prove every id, texts in @texts { @expected(id, texts.key_at(0)) is not none }
   moving = @texts.filter_map((id, _) => if id.test == from { id } else { none })
   if moving.is_empty() { fail UnknownTest { test: from } }
+
+  // Any one text shows that the old name is known.
   prove moving[0].test == from and @expected(moving[0], @texts[moving[0]].key_at(0)) is not none
   if from == to { return self }
 

@@ -49,6 +49,8 @@ fn lines_of(text: Str) -> List<Text> {
   claim result.join("\n") == text
 
   lines = text.split('\n').map(line => copy line)
+
+  // `parts` is the term that the lemma below has for them.
   prove lines == text.parts('\n')
 
   // Joining undoes splitting, since empty parts are kept.
