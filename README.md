@@ -97,6 +97,7 @@ demo/main.stet is a small runner that keeps its ledger in a file and asks about 
 | `group.without(ids)` | Leaves some snapshots out of a group. |
 | `ledger.accept(group)` | Returns the updated ledger, changed only for the reviewed platform. If a snapshot now has neither its old text nor its new one, it accepts nothing, and fails with `StaleReview`. |
 | `ledger.accept(group, also_for: ["mac"])` | Also updates those platforms, wherever they expected the same as the reviewed one, or like it had no text. Where they differed, they keep their variants. It never removes their snapshots. |
+| `ledger.rename_test(from, to)` | Returns the ledger with all of a test's snapshots under a new name, on every platform. It moves nothing if it fails, with `UnknownTest` or `ConflictingSnapshots`. |
 
 If you still need the old ledger after `accept`, as you do when you catch `StaleReview` and carry
 on, the call copies it. That adds up to seconds over ten thousand groups.
@@ -112,6 +113,25 @@ on, the call copies it. That adds up to seconds over ten thousand groups.
 
 To drop the snapshots of a test that you deleted, list it in `finished`, and accept the obsolete
 group. To retire a platform, do that for all of its tests.
+
+## Renaming a test
+When you rename a test in your code, rename it in the ledger too. No run or review is needed.
+
+```stet
+ledger = ledger.rename_test("login", "sign_in")
+```
+
+Each snapshot keeps its own name, its platforms and its texts, and nothing is left under the old
+name. If the old name has no snapshot on any platform, the call fails with `UnknownTest`, which
+names it. Otherwise, renaming a test to its own name changes nothing.
+
+If the new name already has snapshots, it gets those of both tests. Two with the same name become
+one, with the platforms of both. But if a platform has a different text under each, one would be
+lost, so the call fails with `ConflictingSnapshots`. That names the snapshot, under the new name,
+and the platform. To settle it, accept a change to one of the two, or its removal, and rename again.
+
+Accept a pending review before you rename, or review again afterward, since its groups still speak
+of the old name.
 
 ## Groups
 | Pattern | What its snapshots have in common |
@@ -200,6 +220,16 @@ These hold for every ledger, run and list of rewrites, for calls that return.
   Every output is then the approved text, and the obsolete snapshots are gone. Even so, a snapshot
   that an unfinished test didn't produce is kept as it was, on every platform.
 
+**Renaming**
+- After a rename, each text that was approved under the old name is approved under the new one,
+  exactly, for the same snapshot and platform. Nothing is left under the old name, unless it's also
+  the new one, and then no text changes.
+- The test with the new name keeps every text that it had, and gains only those. Every other test's
+  snapshots are as they were.
+- A rename is refused only if the old name has no text, or if the two tests have different texts for
+  one snapshot and platform, and it's always refused then. It names that test, or such a snapshot
+  and platform.
+
 **The ledger**
 - `Ledger.of` holds exactly the snapshots that it's given, or else names one that has two texts.
   `ids` lists just those that have a text, and `variants` lists just the platforms that have one,
@@ -226,6 +256,7 @@ panic, and not give a wrong answer. That it doesn't happen is only tested.
 - That a report shows every replacement, all of a new text and every snapshot's name, that it
   escapes what can't be seen, and the summary.
 - A report's examples, and its names and counts of rewrites.
+- That the ledger that you passed is as it was after a refused rename.
 - The saved file's layout, and how a file that's been cut short, merged or edited is read or refused.
 - That equal texts share a variant, and the order of names, of missed snapshots and of equal-sized
   groups.
@@ -233,4 +264,5 @@ panic, and not give a wrong answer. That it doesn't happen is only tested.
 Speed is only measured, by test/large.stet, which sets no limit. Reviewing one formatting change to
 ten thousand snapshots of a kilobyte each takes under a second. It can take a few seconds if each
 has hundreds of unrelated changes. Rewrites add the time that their own code takes, and a review
-keeps a copy of a text for each rewrite that altered it.
+keeps a copy of a text for each rewrite that altered it. Renaming three hundred tests in such a
+ledger, one after another, takes under a second, even if you catch each refusal.
