@@ -181,6 +181,10 @@ report that lists replacements has one example, from the text that was compared 
 ## What's proved
 These hold for every ledger, run and list of rewrites, for calls that return.
 
+They don't cover merging two saved files. Git can merge them with no conflict, and yet give one
+test's or platform's new text to another, which `from_json` won't notice. To have git stop instead,
+mark the file `merge=binary` in .gitattributes. Then keep one side, and redo the other's changes.
+
 **Marks**
 - Each snapshot gets the mark in the table above, so none is obsolete unless its test is listed as
   finished. A review is refused only for conflicting outputs, and names a snapshot that has them.
@@ -192,43 +196,43 @@ These hold for every ledger, run and list of rewrites, for calls that return.
   the run's exact texts. `without` leaves out just those that it's given.
 - No snapshot is in two groups, and larger groups come first. No two groups have the same pattern,
   unless just one of them is rewritten.
-- No difference hides from a group's pattern. In a changed group, each output is its approved text
-  with every listed replacement made at least once, and every other byte kept. In a ported group,
-  the same goes for the text that the named platform had at the review. In a rewritten group, it
-  goes for what the rewrites make of that text. In a new group, each output is the group's text, and
-  no platform had one. This says nothing of where or how often a replacement is made, and it's about
-  `pattern`: printing that in a report is only tested.
+- No difference hides from a group's `pattern`. Each output is the text that it was compared with,
+  with every listed replacement made at least once, and every other byte kept. This says nothing of
+  where or how often a replacement is made. Printing the pattern in a report is only tested.
+- A changed snapshot is compared with its approved text, and a ported one with the text that
+  platform `from` had at the review. In a rewritten group, the rewrites are applied to that first.
+- In a new group, each output is the group's text, and no platform had a text for the snapshot.
 
 **Rewrites**
-- A snapshot is in an explained group only if the rewrites, in turn, make its approved text, or the
-  named platform's, into exactly its output. Every changed snapshot of which that's so is explained.
-- A changed snapshot's group is rewritten exactly when its approved text is. The same goes for a
-  ported one and the named platform's text, unless that's the very same as the output.
-- Rewrites change no snapshot's mark. All that's said of accepting holds whatever they are, so the
-  text that it stores is the run's output.
+- A changed snapshot is explained exactly when the rewrites turn its approved text into its output.
+  A ported one is explained only if they turn platform `from`'s text into its output.
+- A changed snapshot's group is rewritten exactly when its approved text is. A ported one's is
+  rewritten exactly when platform `from`'s text is, unless that text already equals the output.
+- Rewrites change no snapshot's mark, and accepting still stores the run's output.
 - `missed` holds just the matching snapshots whose texts are rewritten.
 - `Rewrites.of` keeps the rewrites in order. It refuses them exactly when two have one name, and
   gives such a name.
 
 **Accepting**
-- Accepting gives the group's snapshots the reviewed texts, and changes no other snapshot. Every
-  platform that wasn't reviewed or named expects exactly what it did, and a named one changes only
-  as described above. An acceptance is refused exactly when it's stale, and names a stale snapshot.
-- Any text that it changes, on any platform, changes as the group's pattern says, after the rewrites
-  if the group is rewritten, even if the ledger has changed since the review.
+- Accepting gives the group's snapshots the reviewed texts, and changes no other snapshot.
+- A platform in `also_for` gets a new text only where it expected the reviewed platform's old one,
+  or like it had none. Every other platform expects exactly what it did.
+- An acceptance is refused exactly when one of its snapshots is stale, which means that it has
+  neither its old text nor its new one on the reviewed platform. The refusal names such a snapshot.
+- Every text that accepting changes, on any platform, changes as the group's pattern says, after the
+  rewrites if the group is rewritten. That holds even if the ledger has changed since the review.
 - Accepting all of a review's groups in order, into the ledger that was reviewed, is never refused.
-  Every output is then the approved text, and the obsolete snapshots are gone. Even so, a snapshot
-  that an unfinished test didn't produce is kept as it was, on every platform.
+  Every output is then the approved text, and the obsolete snapshots are gone from the reviewed
+  platform. A snapshot that an unfinished test didn't produce is kept as it was, on every platform.
 
 **Renaming**
 - After a rename, each text that was approved under the old name is approved under the new one,
-  exactly, for the same snapshot and platform. Nothing is left under the old name, unless it's also
-  the new one, and then no text changes.
-- The test with the new name keeps every text that it had, and gains only those. Every other test's
-  snapshots are as they were.
-- A rename is refused only if the old name has no text, or if the two tests have different texts for
-  one snapshot and platform, and it's always refused then. It names that test, or such a snapshot
-  and platform.
+  exactly, for the same snapshot and platform. Nothing is left under the old name. Renaming a test
+  to its own name changes no text.
+- The test with the new name keeps every text that it had, and gains only the old name's. Every
+  other test's snapshots are as they were.
+- A rename is refused exactly when the old name has no text, or the two tests have different texts
+  for one snapshot and platform. The refusal names that test, or such a snapshot and platform.
 
 **The ledger**
 - `Ledger.of` holds exactly the snapshots that it's given, or else names one that has two texts.
