@@ -1,7 +1,8 @@
 // Saved ledgers that were merged line by line, as git does it, or edited by hand.
-import approvals { Ledger }
+import approvals { Ledger, Snapshot, SnapshotId }
 import diff
-import ./helpers { approved, id, only_group, output, run_on }
+import random
+import ./helpers { approved, only_group, output, run_on }
 
 fn accepting(ledger: Ledger, test: Str, platform: Str, text: Str) -> Ledger {
   ledger.accept(only_group(ledger, run_on(platform, [output(test, text)])))
@@ -67,4 +68,107 @@ test "a file of version 1 is read, and once it's saved again a changed platform 
   expect refusal_of(file.replace("mac", "windows")) is some(why)
     and why.contains("path")
     and why.contains("windows")
+}
+
+// Expects a file to be refused, or else to give only texts that one of the ledgers has there.
+fn expect_only_saved_texts(file: [u8], saved: [Ledger]) {
+  ledger = Ledger.from_json(file) catch _ { return }
+  for id in ledger.ids() {
+    for variant in ledger.variants(id) {
+      for platform in variant.platforms {
+        expect saved.any(source => source.expected(id, platform) == variant.text)
+      }
+    }
+  }
+}
+
+// There are few of everything, so that one part of a file often looks like another.
+const tests: List<Text> = ["a", "b", "c"]
+const platforms: List<Text> = ["linux", "mac", "windows"]
+
+fn drawn_text(edit rng: random.Rng) -> Text {
+  List.filled_by(3, at => if rng.below(4) == 0 { "changed\n" } else { "line {at}\n" }).join("")
+}
+
+fn drawn_snapshots(edit rng: random.Rng) -> List<Snapshot> {
+  var snapshots = List<Snapshot>()
+  for test in tests {
+    for platform in platforms {
+      if rng.below(2) == 0 {
+        snapshots.push(approved(test, platform, drawn_text(edit rng)))
+      }
+    }
+  }
+
+  snapshots
+}
+
+// Renames a test, or else removes, changes or adds one text.
+fn drawn_branch(edit rng: random.Rng, base: [Snapshot]) -> Ledger {
+  test = tests[rng.below(tests.size)]
+  platform = platforms[rng.below(platforms.size)]
+  others = base.filter(snapshot => snapshot.id.test != test or snapshot.platform != platform)
+  match rng.below(4) {
+    0 if others.size < base.size => Ledger.of(base).rename_test(test, "renamed")
+    1 => Ledger.of(others)
+    else => Ledger.of(others + [approved(test, platform, drawn_text(edit rng))])
+  }
+}
+
+test "no merge is read with a text that neither branch had there" {
+  var rng = random.new(1)
+  for _ in 0..3000 {
+    base = drawn_snapshots(edit rng)
+    ours = drawn_branch(edit rng, base)
+    theirs = drawn_branch(edit rng, base)
+    file = merged(Ledger.of(base), ours, theirs) else continue
+    expect_only_saved_texts(file, [ours, theirs])
+  }
+}
+
+fn gained_lines(base: [Snapshot], branch: [Snapshot]) -> Set<Text> {
+  had = Ledger.of(base).to_json()
+  has = Ledger.of(branch).to_json()
+  Set.of(Set.of(has.lines()).difference(Set.of(had.lines())).map(line => copy line))
+}
+
+test "drawn branches that change different snapshots' texts merge, and are read" {
+  var rng = random.new(2)
+  for _ in 0..1000 {
+    base = drawn_snapshots(edit rng)
+    our_tests = tests.filter(_ => rng.below(2) == 0)
+    var ours = copy base, theirs = copy base, both = copy base
+    for at, snapshot in base {
+      if rng.below(2) == 0 { continue }
+      edit side = if our_tests.has(snapshot.id.test) { ours } else { theirs }
+      side[at].text = drawn_text(edit rng)
+      both[at] = side[at]
+    }
+
+    if merged(Ledger.of(base), Ledger.of(ours), Ledger.of(theirs)) is some(file) {
+      expect Ledger.from_json(file) == Ledger.of(both)
+    } else {
+      // Unlike git, `diff.merge` may conflict if both sides gain the same line, however far apart.
+      expect gained_lines(base, ours).has_any(gained_lines(base, theirs))
+    }
+  }
+}
+
+test "no run of lines that's cut from a file, or replaced by another line, gives an unsaved text" {
+  ledger = Ledger.of([
+    approved("a", "linux", "one\ntwo\n"),
+    approved("a", "mac", "one\ntwo\n"),
+    approved("a", "windows", "three\n"),
+    Snapshot { id: SnapshotId { test: "b", name: "page" }, platform: "mac", text: "four" },
+  ])
+
+  file = ledger.to_json()
+  lines = file.lines()
+  for from in 0..lines.size {
+    for to in from..lines.size {
+      for put in Set.of(lines + [""]) {
+        expect_only_saved_texts(lines[..from].join("") + put + lines[to..].join(""), [ledger])
+      }
+    }
+  }
 }
