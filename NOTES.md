@@ -5,6 +5,11 @@
   If a platform has a different text under each, one of them would be lost, against rule 1 or 11. So
   the whole rename is refused, and names that snapshot, under the new name, and the platform.
   Otherwise the two become one snapshot, with the platforms of both.
+- Must branches that change different snapshots *always* merge? Git can line one snapshot's lines up
+  with another's, if their texts are nearly the same and a branch splits or joins variants. Then the
+  merge conflicts or is refused. That was under 1% of drawn merges of such texts, and version 1 failed
+  on each of those too. Tagging every line of a text with its snapshot would stop it, but would
+  make the file hard to read, so it isn't done.
 
 ## Rules that must always hold
 1. An approved snapshot changes only when I accept a change to it, and then to the text I reviewed.
@@ -26,6 +31,8 @@
 11. After a rename, each text that was approved under the old name is approved under the new one,
     exactly, for the same snapshot and platform. They're the same snapshots, so rule 1 still holds.
 12. A rename leaves the snapshots of every test but those two as they were.
+13. Reading a ledger of version 2, even a merged one, never gives a snapshot and platform a text
+    that wasn't saved for them. Deliberate forgery and a dropped text needn't be noticed.
 
 ## Other rules
 - A deleted test looks just like a skipped one, so its snapshots are *unchecked*, and are kept. A
@@ -73,7 +80,8 @@
 - A report prints characters that only look alike, such as a Latin and a Cyrillic `a`, as themselves.
 - An example that needs an escape is headed "with escapes", and has its backslashes doubled. Any
   other is shown exactly as it is.
-- A saved ledger with another version, or with an unknown field, is refused.
+- A saved ledger with a version other than 1 or 2, or with an unknown field, is refused.
+- A saved ledger that says version 1, but has a checksum, is checked like one of version 2.
 - A text that a saved ledger lists for no platform is dropped.
 - A rename leaves nothing under the old name, and no record of it. It's refused if the old name has
   no snapshot on any platform, even if the new name is the same. A refused rename moves nothing.

@@ -84,7 +84,7 @@ demo/main.stet is a small runner that keeps its ledger in a file and asks about 
 | Call | What it does |
 |-|-|
 | `Ledger.new()`, `Ledger.of(snapshots)` | Makes a ledger. Two different texts for one snapshot and platform fail with `ConflictingSnapshots`. |
-| `ledger.to_json()`, `Ledger.from_json(bytes)` | Saves and reads it, in a sorted form that suits version control. |
+| `ledger.to_json()`, `Ledger.from_json(bytes)` | Saves and reads it, in a sorted form that suits version control. A text that a merge or an edit put there fails with `UnsavedText`. |
 | `ledger.expected(id, platform)`, `ids()`, `variants(id)` | Looks up what's approved. A variant is a text and the platforms that share it. |
 | `Review.of(ledger, run)` | Marks and groups the snapshots. Two different outputs for one snapshot fail with `ConflictingOutputs`. |
 | `Rewrites.of(rewrites)` | Puts rewrites in order for a review. Two with one name fail with `DuplicateRewrite`. |
@@ -133,6 +133,27 @@ and the platform. To settle it, accept a change to one of the two, or its remova
 Accept a pending review before you rename, or review again afterward, since its groups still speak
 of the old name.
 
+## Merging saved ledgers
+The saved file has a checksum for each snapshot and platform, which covers their names and their
+text. If a merge or a hand edit gives them a text that wasn't saved for them, `from_json` fails with
+`UnsavedText`, which names one such snapshot and platform. Branches that only change different
+snapshots' texts merge and are read, within the limits below.
+
+**To recover from a refusal or a conflict,** don't mend the file by hand. Restore a whole file that
+the package saved, such as your own side's, with `git checkout COMMIT -- snapshots.json`. Redo the
+other side's renames. Then run the tests on each platform that it changed, and review what differs.
+
+The limits are:
+- A dropped text isn't noticed. Its snapshot shows up as new in the next run that produces it.
+- Forgery isn't noticed, since anyone can work out a checksum. Nor is an older text that's put back
+  along with its checksum. A checksum has 64 bits, so a match by chance is possible, but remote.
+- A file of version 1 has no checksums, so it's read unchecked, and is saved as version 2 with
+  whatever texts it had. Older releases of this package can't read version 2.
+- Save and commit such a file once before you branch. If the branches upgrade it separately, or one
+  still writes version 1, their merge is likely to conflict or be refused.
+- Git can take one snapshot's lines for another's, if their texts are nearly the same and a branch
+  splits or joins variants. Then even changes to different snapshots may conflict or be refused.
+
 ## Groups
 | Pattern | What its snapshots have in common |
 |-|-|
@@ -180,10 +201,6 @@ report that lists replacements has one example, from the text that was compared 
 
 ## What's proved
 These hold for every ledger, run and list of rewrites, for calls that return.
-
-They don't cover merging two saved files. Git can merge them with no conflict, and yet give one
-test's or platform's new text to another, which `from_json` won't notice. To have git stop instead,
-mark the file `merge=binary` in .gitattributes. Then keep one side, and redo the other's changes.
 
 **Marks**
 - Each snapshot gets the mark in the table above, so none is obsolete unless its test is listed as
@@ -240,6 +257,10 @@ mark the file `merge=binary` in .gitattributes. Then keep one side, and redo the
   each with its own text.
 - `from_json` accepts whatever `to_json` returns, and gives an equal ledger, with every text exactly
   as it was. This rests on the claims of Stet's JSON library.
+- `to_json` writes version 2, with the checksum of each text for its snapshot and platform, and no
+  other checksum. From any file of version 2, `from_json` gives a snapshot and platform a text only
+  if the file has that checksum. `UnsavedText` names a pair whose text in the file has none. That the
+  checksum tells different names and texts apart is only tested.
 
 **Panics**
 - No index or sum in the package can fail, and its only panics are the checks below. This doesn't
@@ -261,7 +282,8 @@ panic, and not give a wrong answer. That it doesn't happen is only tested.
   escapes what can't be seen, and the summary.
 - A report's examples, and its names and counts of rewrites.
 - That the ledger that you passed is as it was after a refused rename.
-- The saved file's layout, and how a file that's been cut short, merged or edited is read or refused.
+- The saved file's layout, which merges are clean, reading version 1, and that a file that's been cut
+  short, badly merged or edited is refused.
 - That equal texts share a variant, and the order of names, of missed snapshots and of equal-sized
   groups.
 

@@ -20,6 +20,7 @@ pub type Ledger = ledger.Ledger
 pub type ConflictingSnapshots = ledger.ConflictingSnapshots
 pub type StaleReview = ledger.StaleReview
 pub type UnknownTest = ledger.UnknownTest
+pub type UnsavedText = ledger.UnsavedText
 
 pub type Output = review.Output
 pub type Run = review.Run

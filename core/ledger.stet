@@ -106,8 +106,20 @@ spec fn holds_exactly(ledger: Ledger, snapshots: [Snapshot]) -> Bool {
     }
 }
 
-// Reads what `to_json` wrote.
-pub fn Ledger.from_json(source: [u8]) -> Ledger fails json.Error | ConflictingSnapshots {
+// A file gives a snapshot and platform a text that `to_json` didn't write for them.
+pub data UnsavedText { id: SnapshotId, platform: Text }
+
+pub UnsavedText is Shown {
+  fn text(self) -> Text {
+    "{@id} has a text that wasn't saved for {@platform}, so the file was merged or edited"
+  }
+}
+
+// Reads what `to_json` wrote, or a merge of such files that leaves each text where it was saved.
+pub fn Ledger.from_json(source: [u8]) -> Ledger
+    fails json.Error | ConflictingSnapshots | UnsavedText {
+  claim if succeeds { saved.is_read_right(source, result) }
+
   saved.decode(source)
 }
 

@@ -1,22 +1,27 @@
 // The ledger as JSON, laid out for version control. Everything is in order, platforms that agree
 // share one text, and each line of a text is a line of the file.
+//
+// A merge can move those lines under another name, or mix two texts. So each platform's text has a
+// checksum, which is one line, and so can only come whole from one of the merged files.
 
 import json { Json }
-import ./ledger { ConflictingSnapshots, Ledger, Snapshot, SnapshotId }
+import xxh
+import ./ledger { ConflictingSnapshots, Ledger, Snapshot, SnapshotId, UnsavedText }
 
-type Version = Int where it == 1, "must be 1"
+// Version 1 has no checksums, and is only read.
+type Version = Int where 1 <= it <= 2, "must be 1 or 2"
 
 data SavedLedger { version: Version, snapshots: List<SavedSnapshot> }
 data SavedSnapshot { test: Text, name: Text, variants: List<SavedVariant> }
 
 // A text that ends with a line feed has an empty last line.
-data SavedVariant { platforms: List<Text>, lines: List<Text> }
+data SavedVariant { platforms: List<Text>, checksums: List<Text> = [], lines: List<Text> }
 
 SavedLedger is Json { is_saved = true }
 
 internal fn encode(ledger: Ledger) -> Text {
   claim any file: SavedLedger {
-    json.means_strictly(result, file) and describes(file, ledger)
+    json.means_strictly(result, file) and describes(file, ledger) and vouches_for(file, ledger)
   }
 
   file = laid_out(ledger)
@@ -28,21 +33,79 @@ internal fn encode(ledger: Ledger) -> Text {
 }
 
 // Unknown fields are refused, since the next save would drop them.
-internal fn decode(source: [u8]) -> Ledger fails json.Error | ConflictingSnapshots {
-  Ledger.of(snapshots_in(json.decode_strict<SavedLedger>(source)))
+internal fn decode(source: [u8]) -> Ledger fails json.Error | ConflictingSnapshots | UnsavedText {
+  ledger_in(json.decode_strict<SavedLedger>(source))
+}
+
+fn ledger_in(file: SavedLedger) -> Ledger fails ConflictingSnapshots | UnsavedText {
+  claim if succeeds { describes(file, result) }
+  claim if succeeds { file.version == 1 or has_every_checksum(file, result) }
+  claim if fails UnsavedText { id, platform } {
+    any text: Text {
+      lists(file.snapshots, id, platform, text)
+        and not has_checksum(file, checksum(id, platform, text))
+    }
+  }
+
+  claim if fails ConflictingSnapshots { id, platform } {
+    any a: Text, b: Text {
+      a != b and lists(file.snapshots, id, platform, a) and lists(file.snapshots, id, platform, b)
+    }
+  }
+
+  snapshots = snapshots_in(file)
+  checksums = checksums_in(file)
+
+  // A merge or an edit that only brings back the old version's number doesn't turn the check off.
+  if file.version > 1 or not checksums.is_empty() {
+    for snapshot in snapshots {
+      if not checksums.has(checksum(snapshot.id, snapshot.platform, snapshot.text)) {
+        fail UnsavedText { id: snapshot.id, platform: snapshot.platform }
+      }
+    }
+  }
+
+  Ledger.of(snapshots)
+}
+
+// Each part's hash is the seed of the next. Saved files depend on exactly how this is worked out.
+fn checksum(id: SnapshotId, platform: Str, text: Str) -> Text {
+  xxh.xxh64(text, xxh.xxh64(platform, xxh.xxh64(id.name, xxh.xxh64(id.test)))).hex(16)
+}
+
+fn checksums_in(file: SavedLedger) -> Set<Text> {
+  claim every sum: Text { result.has(sum) == has_checksum(file, sum) }
+
+  Set.of(file.snapshots.flat_map(saved => saved.variants.flat_map(variant => variant.checksums)))
 }
 
 fn laid_out(ledger: Ledger) -> SavedLedger {
   claim describes(result, ledger)
+  claim vouches_for(result, ledger)
 
   snapshots = ledger.ids().map(id => {
-    variants = ledger.variants(id)
-      .map(variant => SavedVariant { platforms: variant.platforms, lines: lines_of(variant.text) })
+    variants = ledger.variants(id).map(variant => SavedVariant {
+      platforms: variant.platforms,
+      checksums: variant.platforms.map(platform => checksum(id, platform, variant.text)),
+      lines: lines_of(variant.text),
+    })
 
     SavedSnapshot { test: id.test, name: id.name, variants }
   })
 
-  SavedLedger { version: 1, snapshots }
+  file = SavedLedger { version: 2, snapshots }
+  prove describes(file, ledger)
+  prove every saved in file.snapshots {
+    every variant in saved.variants {
+      every platform in variant.platforms {
+        id = SnapshotId { test: saved.test, name: saved.name }
+        ledger.expected(id, platform) is some(text)
+          and variant.checksums.has(checksum(id, platform, text))
+      }
+    }
+  }
+
+  file
 }
 
 fn lines_of(text: Str) -> List<Text> {
@@ -110,4 +173,38 @@ spec fn describes(file: SavedLedger, ledger: Ledger) -> Bool {
     and every id: SnapshotId, platform: Text {
       if ledger.expected(id, platform) is some(text) { lists(file.snapshots, id, platform, text) }
     }
+}
+
+spec fn has_checksum(file: SavedLedger, sum: Str) -> Bool {
+  any saved in file.snapshots {
+    any variant in saved.variants { variant.checksums.has(sum) }
+  }
+}
+
+spec fn has_every_checksum(file: SavedLedger, ledger: Ledger) -> Bool {
+  every id: SnapshotId, platform: Text {
+    if ledger.expected(id, platform) is some(text) {
+      has_checksum(file, checksum(id, platform, text))
+    }
+  }
+}
+
+// Whether a ledger has just a file's texts, each with its checksum unless the file is of version 1.
+internal spec fn is_read_right(source: [u8], ledger: Ledger) -> Bool {
+  any file: SavedLedger {
+    json.means_strictly(json.unmarked(source), file)
+      and describes(file, ledger)
+      and (file.version == 1 or has_every_checksum(file, ledger))
+  }
+}
+
+// Whether the file is one that's checked, and has the checksums of just the ledger's texts.
+spec fn vouches_for(file: SavedLedger, ledger: Ledger) -> Bool {
+  file.version > 1 and has_every_checksum(file, ledger) and every sum: Text {
+    if has_checksum(file, sum) {
+      any id: SnapshotId, platform: Text {
+        ledger.expected(id, platform) is some(text) and sum == checksum(id, platform, text)
+      }
+    }
+  }
 }

@@ -13,17 +13,21 @@ fn merged(base: Ledger, ours: Ledger, theirs: Ledger) -> List<u8>? {
   diff.merge(base.to_json(), ours.to_json(), theirs.to_json()).text()
 }
 
-fn refusal_of(file: [u8]) -> Text? {
-  _ = Ledger.from_json(file) catch e { return "{e}" }
-  none
+fn is_refused(file: [u8], naming: [Str]) -> Bool {
+  _ = Ledger.from_json(file) catch e { return naming.all(name => "{e}".contains(name)) }
+  false
+}
+
+fn conflicts_or_is_refused(merge: List<u8>?, naming: [Str]) -> Bool {
+  is_refused(merge else return true, naming)
 }
 
 test "a merge doesn't give one platform's new text to another" {
   base = Ledger.of([approved("lunch", "linux", "Soup $6\nTotal $6\n")])
   ours = accepting(base, "lunch", "mac", "Soup $6\nTotal $6\n")
   theirs = accepting(base, "lunch", "linux", "Soup €6\nTotal €6\n")
-  file = merged(base, ours, theirs) else return
-  expect refusal_of(file) is some(why) and why.contains("lunch") and why.contains("mac")
+  file = merged(base, ours, theirs)
+  expect conflicts_or_is_refused(file, naming: ["lunch", "mac"])
 }
 
 fn forbidden() -> Ledger {
@@ -32,8 +36,8 @@ fn forbidden() -> Ledger {
 
 test "a merge with a rename doesn't give one test's new text to another" {
   ours = accepting(forbidden(), "admin", "linux", "200 OK\n")
-  file = merged(forbidden(), ours, forbidden().rename_test("admin", "staff")) else return
-  expect refusal_of(file) is not none
+  file = merged(forbidden(), ours, forbidden().rename_test("admin", "staff"))
+  expect conflicts_or_is_refused(file, naming: [])
 }
 
 test "branches that change different snapshots merge, and are read" {
@@ -46,14 +50,13 @@ test "branches that change different snapshots merge, and are read" {
 fn page(text: Str) -> Ledger { Ledger.of([approved("page", "linux", text)]) }
 
 test "a merge doesn't combine two changes to one text" {
-  file =
-    merged(page("a\nb\nc\nd\ne\n"), page("A\nb\nc\nd\ne\n"), page("a\nb\nc\nd\nE\n")) else return
-  expect refusal_of(file) is some(why) and why.contains("page") and why.contains("linux")
+  file = merged(page("a\nb\nc\nd\ne\n"), page("A\nb\nc\nd\ne\n"), page("a\nb\nc\nd\nE\n"))
+  expect conflicts_or_is_refused(file, naming: ["page", "linux"])
 }
 
 test "a line that's changed by hand is refused" {
   file = page("a\nb\nc\nd\ne\n").to_json().replace(`"c"`, `"C"`)
-  expect refusal_of(file) is some(why) and why.contains("page") and why.contains("linux")
+  expect is_refused(file, naming: ["page", "linux"])
 }
 
 test "a file of version 1 is read, and once it's saved again a changed platform is refused" {
@@ -65,9 +68,7 @@ test "a file of version 1 is read, and once it's saved again a changed platform 
 
   file = ledger.to_json().replace("\n", each("\n", "\r\n"))
   expect Ledger.from_json(file) == ledger
-  expect refusal_of(file.replace("mac", "windows")) is some(why)
-    and why.contains("path")
-    and why.contains("windows")
+  expect is_refused(file.replace("mac", "windows"), naming: ["path", "windows"])
 }
 
 // Expects a file to be refused, or else to give only texts that one of the ledgers has there.
@@ -121,8 +122,15 @@ test "no merge is read with a text that neither branch had there" {
     base = drawn_snapshots(edit rng)
     ours = drawn_branch(edit rng, base)
     theirs = drawn_branch(edit rng, base)
-    file = merged(Ledger.of(base), ours, theirs) else continue
-    expect_only_saved_texts(file, [ours, theirs])
+    merge = diff.merge(Ledger.of(base).to_json(), ours.to_json(), theirs.to_json())
+
+    // Whoever settles the conflicts picks either side of each.
+    parts = merge.chunks.map(chunk => match chunk {
+      :resolved(lines) => copy lines
+      :conflict(sides) => if rng.below(2) == 0 { copy sides.ours } else { copy sides.theirs }
+    })
+
+    expect_only_saved_texts(parts.join([]), [ours, theirs])
   }
 }
 

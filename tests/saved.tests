@@ -1,10 +1,10 @@
-import approvals { ConflictingSnapshots, Ledger, Snapshot, SnapshotId }
+import approvals { ConflictingSnapshots, Ledger, Snapshot, SnapshotId, UnsavedText }
 import json
 import ./helpers { approved }
 
 const file = """
   \{
-    "version": 1,
+    "version": 2,
     "snapshots": [
       \{
         "test": "path",
@@ -15,6 +15,10 @@ const file = """
               "linux",
               "mac"
             ],
+            "checksums": [
+              "d76b082f1eaab839",
+              "8e214b453297a27c"
+            ],
             "lines": [
               "a/b",
               ""
@@ -23,6 +27,9 @@ const file = """
           \{
             "platforms": [
               "windows"
+            ],
+            "checksums": [
+              "07a684b42d2d2df6"
             ],
             "lines": [
               "a/b\\r",
@@ -36,6 +43,10 @@ const file = """
 
   """
 
+const version_1 = `{"version":1,"snapshots":[{"test":"path","name":"","variants":[`
+  + `{"platforms":["linux","mac"],"lines":["a/b",""]},`
+  + `{"platforms":["windows"],"lines":["a/b\r",""]}]}]}`
+
 test "the file has each variant once, line by line" {
   ledger = Ledger.of([
     approved("path", "windows", "a/b\r\n"),
@@ -45,6 +56,34 @@ test "the file has each variant once, line by line" {
 
   expect ledger.to_json() == file
   expect Ledger.from_json(file) == ledger
+}
+
+test "a file of version 1 is read, and saved as version 2" {
+  expect Ledger.from_json(version_1).to_json() == file
+}
+
+test "a file that mixes the two versions is checked" {
+  mixed = each(
+    version_1.replace(`"version":1`, `"version":2`),
+    file.replace(`"version": 2`, `"version": 1`).replace("a/b", "a/c"),
+  )
+
+  expect Ledger.from_json(mixed) fails UnsavedText { platform: "linux", .. }
+}
+
+test "a refusal names the snapshot and platform that weren't saved with their text" {
+  (edited, test, name, platform) = each(
+    (file.replace(`a/b\r`, "a/b"), "path", "", "windows"),
+    (file.replace(`"mac"`, `"mac", "wasm"`), "path", "", "wasm"),
+    (file.replace(`"path"`, `"pa"`).replace(`"name": ""`, `"name": "th"`), "pa", "th", "linux"),
+  )
+
+  _ = Ledger.from_json(edited) catch UnsavedText(refusal) {
+    expect refusal == UnsavedText { id: SnapshotId { test, name }, platform }
+    return
+  }
+
+  panic("expected a refusal")
 }
 
 test "a checkout that changes the file's line endings changes no snapshot" {
@@ -88,7 +127,7 @@ test "a file that's cut short is never read as a smaller ledger" {
 }
 
 test "a later version, or a field that would be lost, is refused" {
-  expect Ledger.from_json(file.replace(`"version": 1`, `"version": 2`)) fails json.Error {
+  expect Ledger.from_json(file.replace(`"version": 2`, `"version": 3`)) fails json.Error {
     path: "version",
     ..,
   }
@@ -97,10 +136,17 @@ test "a later version, or a field that would be lost, is refused" {
 }
 
 test "a bad merge that gives a platform two texts is refused" {
-  expect Ledger.from_json(file.replace("windows", "mac")) fails ConflictingSnapshots {
+  expect Ledger.from_json(file.replace("windows", "mac")) fails UnsavedText { platform: "mac", .. }
+  expect Ledger.from_json(version_1.replace("windows", "mac")) fails ConflictingSnapshots {
     platform: "mac",
     ..,
   }
+}
+
+test "two texts for one platform are refused, even if each was saved for it" {
+  other = Ledger.of([approved("path", "mac", "a:b\n")]).to_json()
+  both = file.cut_last(']').0 + "," + (other.cut('[').1 else panic("expected a list"))
+  expect Ledger.from_json(both) fails ConflictingSnapshots { platform: "mac", .. }
 }
 
 test "a file is refused if reading it would drop or alter a text" {
