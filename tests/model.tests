@@ -120,6 +120,21 @@ fn expect_group(group: Group, model: Model, edits: [Edit]) {
   }
 }
 
+// The report ends by pointing out just the group's snapshots whose tests didn't finish.
+fn expect_warning(group: Group, run: Run) {
+  count = group.changes.count((id, _) => not run.finished.has(id.test))
+  var ending = if count == 0 { "" } else { "\nWarning: {count} from tests that didn't finish" }
+  ending.add("\nSnapshots:")
+  for id, _ in group.changes {
+    ending.add("\n  {id.test} / {id.name}")
+    if not run.finished.has(id.test) { ending.add(" (test didn't finish)") }
+  }
+
+  report = group.report()
+  expect report.ends_with(ending)
+  expect not report.trim_suffix(ending).contains("finish")
+}
+
 fn expect_review(review: Review, model: Model, run: Run, edits: [Edit]) {
   for id in all_ids() {
     status = model_status(model, run, id)
@@ -136,7 +151,11 @@ fn expect_review(review: Review, model: Model, run: Run, edits: [Edit]) {
 
   kinds = review.groups.map(group => (group.pattern, group.is_rewritten))
   expect Set.of(kinds).size == review.groups.size
-  for group in review.groups { expect_group(group, model, edits) }
+  for group in review.groups {
+    expect_group(group, model, edits)
+    expect_warning(group, run)
+    for id, _ in group.changes { expect_warning(group.without([id]), run) }
+  }
 
   expect review.missed == Slot.all.map(slot => slot.id()).filter(id => {
     model_status(model, run, id) == :matching
