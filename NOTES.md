@@ -33,6 +33,7 @@
 12. A rename leaves the snapshots of every test but those two as they were.
 13. Reading a ledger of version 2, even a merged one, never gives a snapshot and platform a text
     that wasn't saved for them. Deliberate forgery and a dropped text needn't be noticed.
+14. A report points out exactly those of its snapshots whose tests didn't finish.
 
 ## Other rules
 - A deleted test looks just like a skipped one, so its snapshots are *unchecked*, and are kept. A

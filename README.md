@@ -111,6 +111,10 @@ on, the call copies it. That adds up to seconds over ten thousand groups.
 | yes | none | yes | `:obsolete` |
 | yes | none | no | `:unchecked` |
 
+The output of a test that didn't finish may be cut off, but it's grouped and accepted like any other.
+So a report adds `(test didn't finish)` to each such snapshot in its list, and counts them in a
+warning above the list. Leave them out with `without`, unless you've checked them.
+
 To drop the snapshots of a test that you deleted, list it in `finished`, and accept the obsolete
 group. To retire a platform, do that for all of its tests.
 
@@ -219,6 +223,8 @@ These hold for every ledger, run and list of rewrites, for calls that return.
 - A changed snapshot is compared with its approved text, and a ported one with the text that
   platform `from` had at the review. In a rewritten group, the rewrites are applied to that first.
 - In a new group, each output is the group's text, and no platform had a text for the snapshot.
+- A group records exactly those of its snapshots whose tests didn't finish, after `without` too.
+  Printing them in a report is only tested.
 
 **Rewrites**
 - A changed snapshot is explained exactly when the rewrites turn its approved text into its output.

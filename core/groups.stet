@@ -28,6 +28,8 @@ pub type Group {
   pub readonly changes: Map<SnapshotId, Change>,
   // Any snapshot may come to be the report's example, once others are left out.
   internal bases: Map<SnapshotId, Basis>,
+  // The snapshots whose tests didn't finish, so that their outputs may be cut off.
+  internal unfinished: Set<SnapshotId>,
 }
 
 pub Group is Equal
@@ -52,6 +54,10 @@ pub fn Group.without(self, ids: [SnapshotId]) -> Group {
     }
   }
 
+  claim every id: SnapshotId {
+    result.unfinished.has(id) == (@unfinished.has(id) and not ids.has(id))
+  }
+
   left_out = Set.of(ids)
   Group {
     platform: @platform,
@@ -59,6 +65,7 @@ pub fn Group.without(self, ids: [SnapshotId]) -> Group {
     is_rewritten: @is_rewritten,
     changes: @changes.filter((id, _) => not left_out.has(id)),
     bases: @bases.filter((id, _) => not left_out.has(id)),
+    unfinished: @unfinished.difference(left_out),
   }
 }
 
@@ -75,6 +82,7 @@ internal fn gather(
   rewrites: Rewrites,
   platform: Str,
   changes: Map<SnapshotId, Change>,
+  finished: Set<Text>,
 ) -> List<Group> {
   claim every id, _ in changes {
     any group in result { group.changes.has(id) }
@@ -86,6 +94,12 @@ internal fn gather(
 
   claim every group in result {
     every id, change in group.changes { is_true_of(group.kind(), ledger, rewrites, id, change) }
+  }
+
+  claim every group in result {
+    every id: SnapshotId {
+      group.unfinished.has(id) == (group.changes.has(id) and not finished.has(id.test))
+    }
   }
 
   claim are_apart(result)
@@ -124,6 +138,7 @@ internal fn gather(
     is_rewritten: kind.is_rewritten,
     changes: members,
     bases: Map(),
+    unfinished: Set.of(members.keys().filter(id => not finished.has(id.test))),
   })
 
   for edit group in groups { group.bases = take_bases(edit bases, group.changes) }

@@ -9,6 +9,7 @@ import ./ledger { SnapshotId }
 import ./review { Review, Status }
 
 const context_lines = 2
+const unfinished_note = "(test didn't finish)"
 
 internal fn summary(review: Review) -> Text {
   counts = Status.all.map(status => "{review.marked(status).size} {status.name}")
@@ -31,8 +32,16 @@ internal fn describe(group: Group) -> Text {
     :obsolete => ["{count} obsolete"]
   }
 
+  if not group.unfinished.is_empty() {
+    lines.push("Warning: {group.unfinished.size} from tests that didn't finish")
+  }
+
   lines.push("Snapshots:")
-  for id, _ in group.changes { lines.push("  " + visible("{id}")) }
+  for id, _ in group.changes {
+    name = visible("{id}")
+    lines.push(if group.unfinished.has(id) { "  {name} {unfinished_note}" } else { "  {name}" })
+  }
+
   lines.join("\n")
 }
 

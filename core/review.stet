@@ -85,6 +85,15 @@ pub fn Review.of(ledger: Ledger, run: Run, rewrites: Rewrites = Rewrites.new()) 
     }
   }
 
+  // A group's report is given just those of its snapshots whose tests didn't finish.
+  claim if succeeds {
+    every group in result.groups {
+      every id: SnapshotId {
+        group.unfinished.has(id) == (group.changes.has(id) and not run.finished.has(id.test))
+      }
+    }
+  }
+
   // No snapshot is in two groups, and changes of the same kind are never split up.
   claim if succeeds { groups.are_apart(result.groups) }
   claim if succeeds { groups.is_largest_first(result.groups) }
@@ -124,7 +133,7 @@ pub fn Review.of(ledger: Ledger, run: Run, rewrites: Rewrites = Rewrites.new()) 
 
   // Only an obsolete snapshot is offered with no new text.
   prove every id, change in changes { change.after is not none or run.finished.has(id.test) }
-  gathered = groups.gather(ledger, rewrites, run.platform, changes)
+  gathered = groups.gather(ledger, rewrites, run.platform, changes, finished)
 
   // Any one member of a group shows that the run isn't clean.
   prove if gathered.first() is some(group) {

@@ -45,7 +45,7 @@ test "new, ported and obsolete groups say what they are" {
       output("path", "a\\b\n"),
       output("same", "text"),
     ],
-    finished: ["gone"],
+    finished: ["empty", "gone", "new", "path", "same"],
   })
 
   expect review.groups.map(group => group.report()) == [
