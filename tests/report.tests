@@ -220,6 +220,29 @@ test "a replacement's two sides don't look the same" {
   expect review_of([("a", before, after)]).groups[0].report().contains(shown)
 }
 
+test "a blank Braille cell and a new text's trailing space can be seen" {
+  run = run_on("linux", [
+    output("chart", "a\u{2800}b\n"),
+    output("pad", "x  \n"),
+    output("plain", "x\n"),
+  ])
+  review = Review.of(Ledger.of([approved("chart", "linux", "a b\n")]), run)
+  [chart, pad, plain] =
+    review.groups.map(group => group.report()) else panic("expected three groups")
+  expect chart.contains(`" " with "\u{2800}"`)
+  expect chart.contains("\nIn chart:\n  @@ -1 +1 @@\n  -a b\n  +a\u{2800}b\n")
+  expect pad.contains("\nIn pad, with escapes:\n  @@ -0,0 +1 @@\n  +x \\u\{20}\n")
+  expect plain.contains("\nIn plain:\n  @@ -0,0 +1 @@\n  +x\n")
+}
+
+test "a trailing space is escaped only in a text that's new on every platform" {
+  expect report_of_new("a\\ \n \nb ").contains([`+a\\\u{20}`, `+\u{20}`, `+b\u{20}`].join("\n  "))
+
+  ledger = Ledger.of([approved("a", "linux", "\tx\n")])
+  report = only_group(ledger, run_on(each("linux", "mac"), [output("a", "\tx \n")])).report()
+  expect report.contains(`"" with " "`) and report.contains("+\\tx \n")
+}
+
 test "emoji and scripts that need joiners stay whole, except in a replacement" {
   text = each("❤\u{fe0f}\u{200d}🔥", "می\u{200c}روم")
   report = review_of([(text, "", text)]).groups[0].report()
