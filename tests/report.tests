@@ -295,20 +295,22 @@ table Piece | text: Str {
   escape    | "\u{1b}"
   spelled   | `u{1b}`
   separator | `" with "`
+  space     | " "
   no_break  | "\u{a0}"
   joiner    | "\u{200d}"
   accent    | "\u{301}"
   emoji     | "👍"
 }
 
-// What a screen makes of a report. Some characters aren't drawn, all spaces look alike, and so do
-// the ways of spelling an accented letter.
+// What a screen makes of a report. Some characters aren't drawn, spaces and blank Braille cells
+// look alike, and so do the ways of spelling an accented letter.
 fn as_seen(report: Str) -> Text {
   var drawn = ""
   for char in report.chars {
     if unicode.is_default_ignorable(char) { continue }
     match unicode.category(char) {
       :space_separator => drawn.add(" ")
+      :other_symbol if char == '\u{2800}' => drawn.add(" ")
       :format | :private_use | :unassigned => {}
       else => drawn.push_char(char)
     }
@@ -374,14 +376,16 @@ test "a report's replacements read back as exactly the group's" (
   expect replacements_in(group.report()) == made
 }
 
-test "no two new texts have the same report" {
+test "no two new texts have the same report, though spaces at the ends of its lines aren't seen" {
   pieces = Piece.all.map(piece => piece.text) + [""]
   var texts_by_report = Map<Text, Text>()
   for first in pieces {
     for second in pieces {
       for third in pieces {
         text = first + second + third
-        expect texts_by_report.get_or_insert(report_of_new(text), text) == text
+        report = report_of_new(text)
+        seen = report.lines().map(line => line.trim_end()).join("\n")
+        expect texts_by_report.get_or_insert(seen, text) == text
       }
     }
   }
@@ -406,7 +410,9 @@ test "a character that isn't drawn can be seen in a new text, a name or a platfo
   unseen = common_chars().filter(char => char != ' ' and as_seen("{char}") is "" | " ")
   for chars in unseen.chunks(1000) {
     text = chars.map(char => "x{char}").join("")
-    review = Review.of(Ledger.new(), run_on(text, [output(text, text)]))
+
+    // An example keeps its blank Braille cells, so that charts stay readable.
+    review = Review.of(Ledger.new(), run_on(text, [output(text, text.replace("\u{2800}", ""))]))
     shown = review.summary() + review.groups[0].report()
     expect as_seen(shown) == shown
   }
