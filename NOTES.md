@@ -78,6 +78,9 @@
 - A report escapes control characters, invisible ones and unusual spaces, as in `\u{200b}`. In names
   and the example, a joiner or an emoji selector is kept if it follows a character that isn't ASCII.
   In replacements it's escaped, and so is a letter that isn't spelled the usual way (NFC).
+- A blank Braille cell (U+2800) is escaped in replacements and names, but not in examples.
+- In the example of a group that's new on every platform, a space that's a line's last character is
+  shown as `\u{20}`. One before a CR LF isn't, since the `\r` after it shows where it ends.
 - A report prints characters that only look alike, such as a Latin and a Cyrillic `a`, as themselves.
 - An example that needs an escape is headed "with escapes", and has its backslashes doubled. Any
   other is shown exactly as it is.

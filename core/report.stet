@@ -11,9 +11,12 @@ import ./review { Review, Status }
 const context_lines = 2
 const unfinished_note = "(test didn't finish)"
 
+// This passes for a space, but terminal charts are full of it.
+const blank_braille: Char = '\u{2800}'
+
 internal fn summary(review: Review) -> Text {
   counts = Status.all.map(status => "{review.marked(status).size} {status.name}")
-  "{visible(review.platform)}: {counts.join(", ")}"
+  "{visible_name(review.platform)}: {counts.join(", ")}"
 }
 
 internal fn describe(group: Group) -> Text {
@@ -25,10 +28,10 @@ internal fn describe(group: Group) -> Text {
     :changed(made) => ["{count} changed, by {how}:"] + remainder(group, made)
     :new(_) => ["{count} new"] + example(group)
     :ported(from, _) if group.is_explained() =>
-      ["{count} new, as on {visible(from)} but explained by rewriting:"] + explanation(group)
-    :ported(from, made) if made.is_empty() => ["{count} new, the same as on {visible(from)}"]
+      ["{count} new, as on {visible_name(from)} but explained by rewriting:"] + explanation(group)
+    :ported(from, made) if made.is_empty() => ["{count} new, the same as on {visible_name(from)}"]
     :ported(from, made) =>
-      ["{count} new, as on {visible(from)} but {how}:"] + remainder(group, made)
+      ["{count} new, as on {visible_name(from)} but {how}:"] + remainder(group, made)
     :obsolete => ["{count} obsolete"]
   }
 
@@ -38,7 +41,7 @@ internal fn describe(group: Group) -> Text {
 
   lines.push("Snapshots:")
   for id, _ in group.changes {
-    name = visible("{id}")
+    name = visible_name("{id}")
     lines.push(if group.unfinished.has(id) { "  {name} {unfinished_note}" } else { "  {name}" })
   }
 
@@ -49,7 +52,7 @@ internal fn describe(group: Group) -> Text {
 fn explanation(group: Group) -> List<Text> {
   effects = effects_on(group)
   examples = effects.flat_map(effect => {
-    diff_lines(visible("{effect.first}, by {effect.name}"), effect.before, effect.after)
+    diff_lines(visible_name("{effect.first}, by {effect.name}"), effect.before, effect.after)
   })
 
   counted(effects) + examples
@@ -63,7 +66,7 @@ fn remainder(group: Group, made: [Replacement]) -> List<Text> {
 }
 
 fn counted(effects: [Effect]) -> List<Text> {
-  effects.map(effect => "  {visible(effect.name)} altered {effect.count}")
+  effects.map(effect => "  {visible_name(effect.name)} altered {effect.count}")
 }
 
 // How many of a group's snapshots a rewrite altered, and what it did to the first of them.
@@ -103,26 +106,39 @@ fn example(group: Group) -> List<Text> {
   id = group.changes.key_at(0)
   change = group.changes.value_at(0)
   compared = group.bases.get(id)?.text else change.before else ""
-  diff_lines(visible("{id}"), compared, change.after else "")
+  diff_lines(visible_name("{id}"), compared, change.after else "", is_new: group.pattern is :new(_))
 }
 
 // `name` is already escaped.
-fn diff_lines(name: Str, before: Str, after: Str) -> List<Text> {
+fn diff_lines(name: Str, before: Str, after: Str, is_new: Bool = false) -> List<Text> {
   hunks = diff.unified(before, after, context_lines).utf8_lossy()
   if hunks.is_empty() { return ["The text of {name} is empty."] }
 
   lines = hunks.trim_suffix("\n").split('\n').list()
-  if lines.all(line => visible(line) == line) {
+  if lines.all(line => visible_line(line, is_new) == line) {
     ["In {name}:"] + lines.map(line => "  " + line)
   } else {
-    ["In {name}, with escapes:"] + lines.map(line => "  " + escaped_diff_line(line))
+    ["In {name}, with escapes:"] + lines.map(line => "  " + escaped_diff_line(line, is_new))
   }
 }
 
 // Doubles the text's backslashes, so that none passes for an escape. A line that starts with one
 // is the diff's own note about a missing line feed.
-fn escaped_diff_line(line: Str) -> Text {
-  if line.starts_with(`\`) { line } else { visible(line.replace(`\`, `\\`)) }
+fn escaped_diff_line(line: Str, is_new: Bool) -> Text {
+  if line.starts_with(`\`) { line } else { visible_line(line.replace(`\`, `\\`), is_new) }
+}
+
+// A new text has no list of replacements to show that one of its lines ends with a space.
+fn visible_line(line: Str, is_new: Bool) -> Text {
+  if is_new and line.strip_suffix(" ") is some(start) {
+    return with_unseen_escaped(start) + escape(' ')
+  }
+
+  with_unseen_escaped(line)
+}
+
+fn visible_name(name: Str) -> Text {
+  with_unseen_escaped(name.replace("{blank_braille}", escape(blank_braille)))
 }
 
 // A replacement may be all that a reviewer sees of a change, so even a joiner is escaped here.
@@ -130,7 +146,11 @@ fn quoted(text: Str) -> Text {
   var shown = ""
   for char in text.chars {
     if char is '\\' | '"' { shown.push('\\') }
-    if is_unseen(char) { shown.add(escape(char)) } else { shown.push_char(char) }
+    if is_unseen(char) or char == blank_braille {
+      shown.add(escape(char))
+    } else {
+      shown.push_char(char)
+    }
   }
 
   `"` + with_unusual_spellings_escaped(shown) + `"`
@@ -152,7 +172,7 @@ fn with_unusual_spellings_escaped(text: Str) -> Text {
 }
 
 // For names and whole lines, where escaping every joiner would break up emoji and some scripts.
-fn visible(text: Str) -> Text {
+fn with_unseen_escaped(text: Str) -> Text {
   var shown = "", can_join = false
   for char in text.chars {
     is_kept = not is_unseen(char) or (can_join and is_joiner(char))

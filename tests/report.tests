@@ -432,9 +432,9 @@ test "a long report leaves out no replacement and no snapshot" {
 
 test "a long new text is shown in full" {
   lines = List.filled_by(3000, n => "line {n}") + ["wide ".repeat(3000)]
-  shown = lines.map(line => "  +{line}\n").join("")
+  shown = lines.map(line => "  +{line}\n").join("").replace(" \n", `\u{20}` + "\n")
   expect report_of_new(lines.join("\n") + "\n")
-    == "1 new\nIn a:\n  @@ -0,0 +1,3001 @@\n{shown}Snapshots:\n  a"
+    == "1 new\nIn a, with escapes:\n  @@ -0,0 +1,3001 @@\n{shown}Snapshots:\n  a"
 }
 
 test "a refusal names the snapshot and the platform" {
