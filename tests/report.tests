@@ -491,3 +491,41 @@ test "an ordinary name isn't quoted" {
   name = each("ui/login", "GET /a/", "/", `ui\login`, `says "hi"`, "a, b (2)", "café", "а", "春")
   expect report_of_ids([id(name, name)]).ends_with("\n  {name} / {name}")
 }
+
+// Reads a snapshot's line as a person would. Returns it, and whether its test finished.
+fn read_listed(line: Str) -> (SnapshotId, Bool) {
+  seen = as_seen(line)
+  var rest = seen.trim().trim_suffix(" (test didn't finish)"), names = List<Text>()
+  has_finished = rest == seen.trim()
+  loop {
+    if rest.starts_with(`"`) {
+      names.push(read_quoted(edit rest))
+    } else {
+      plain = rest.cut_text(" / ").0
+      names.push(plain.trim())
+      rest = rest[plain.size..]
+    }
+
+    rest = rest.strip_prefix(" / ") else break
+  }
+
+  expect rest.is_empty() and names.size <= 2
+  (id(names[0], names.get(1) else ""), has_finished)
+}
+
+test "each line of a report's list reads back as its own snapshot, so no two are the same" {
+  pieces = Piece.all.map(piece => piece.text) + ["", "/", " / ", "ń", "(test didn't finish)"]
+
+  // A joiner is kept, and so isn't seen, after a character that isn't ASCII.
+  var names = pieces.map(piece => piece.replace("\u{200d}", "n\u{200d}"))
+  names = names.flat_map(first => names.map(second => first + second))
+
+  has_finished = each(true, false)
+  for test in names {
+    ids = Set.of(names.map(name => id(test, name))).into_list().sorted()
+    report = report_of_ids(ids, has_finished)
+    for at, line in report.lines().last_items(ids.size) {
+      expect read_listed(line) == (ids[at], has_finished)
+    }
+  }
+}
