@@ -34,6 +34,7 @@
 13. Reading a ledger of version 2, even a merged one, never gives a snapshot and platform a text
     that wasn't saved for them. Deliberate forgery and a dropped text needn't be noticed.
 14. A report points out exactly those of its snapshots whose tests didn't finish.
+15. A report never lists two different snapshots by the same line.
 
 ## Other rules
 - A deleted test looks just like a skipped one, so its snapshots are *unchecked*, and are kept. A
@@ -78,6 +79,10 @@
 - A report escapes control characters, invisible ones and unusual spaces, as in `\u{200b}`. In names
   and the example, a joiner or an emoji selector is kept if it follows a character that isn't ASCII.
   In replacements it's escaped, and so is a letter that isn't spelled the usual way (NFC).
+- A test's name and a snapshot's are each quoted, and escaped like a replacement, if they could be
+  mistaken. That's one that's empty, needs an escape or isn't NFC, starts with a space, `/ ` or `"`,
+  or ends with a space or ` /`. It's also one that holds a report's own notation, which is ` / `,
+  `(test didn't finish)`, `, by `, `, with escapes`, `\n`, `\r`, `\t` or `\u{`.
 - A blank Braille cell (U+2800) is escaped in replacements and names, but not in examples.
 - In the example of a group that's new on every platform, a space that's a line's last character is
   shown as `\u{20}`. One before a CR LF isn't, since the `\r` after it shows where it ends.

@@ -180,6 +180,10 @@ however deeply they're nested. A word is a run of letters, digits and underscore
 Beyond that rule, the package has to guess which lines correspond, and one change may be split
 among several groups.
 
+A report lists a snapshot as `test / name`, and puts either name in double quotes if it could be
+mistaken, as the test `"a / b"` could. Look-alike letters are printed as they are, and so is a joiner
+after a character that isn't ASCII, so two different lines can still look the same on a screen.
+
 ## Rewrites
 A rewrite's `apply` is a named function from one text to another, or a call with `_` for the text,
 such as `with_sign(_, "€")`. Rewrites are applied in turn, each to the last one's result, and a text
@@ -286,6 +290,8 @@ panic, and not give a wrong answer. That it doesn't happen is only tested.
   mark at the ends of lines is one group.
 - That a report shows every replacement, all of a new text and every snapshot's name, that it
   escapes what can't be seen, and the summary.
+- That a report never lists two snapshots by the same line, and points out those whose tests didn't
+  finish.
 - A report's examples, and its names and counts of rewrites.
 - That the ledger that you passed is as it was after a refused rename.
 - The saved file's layout, which merges are clean, reading version 1, and that a file that's been cut

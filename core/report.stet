@@ -41,18 +41,45 @@ internal fn describe(group: Group) -> Text {
 
   lines.push("Snapshots:")
   for id, _ in group.changes {
-    name = visible_name("{id}")
+    name = name_of(id)
     lines.push(if group.unfinished.has(id) { "  {name} {unfinished_note}" } else { "  {name}" })
   }
 
   lines.join("\n")
 }
 
+fn name_of(id: SnapshotId) -> Text {
+  test = quoted_if_unclear(id.test)
+  if id.name.is_empty() { test } else { "{test} / {quoted_if_unclear(id.name)}" }
+}
+
+// What a report puts after a name, and how its escapes start.
+const own_notation: List<Text> = [
+  " / ",
+  unfinished_note,
+  ", by ",
+  ", with escapes",
+  `\n`,
+  `\r`,
+  `\t`,
+  `\u{`,
+]
+
+fn quoted_if_unclear(name: Str) -> Text {
+  has_unclear_ends = name.is_empty()
+    or [" ", "/ ", `"`].any(start => name.starts_with(start))
+    or [" ", " /"].any(end => name.ends_with(end))
+  needs_escapes = visible_name(name) != name or unicode.nfc(name) != name
+  is_unclear = has_unclear_ends or needs_escapes or own_notation.any(text => name.contains(text))
+  if is_unclear { quoted(name) } else { name }
+}
+
 // Shows what each rewrite did, one at a time.
 fn explanation(group: Group) -> List<Text> {
   effects = effects_on(group)
   examples = effects.flat_map(effect => {
-    diff_lines(visible_name("{effect.first}, by {effect.name}"), effect.before, effect.after)
+    name = "{name_of(effect.first)}, by {visible_name(effect.name)}"
+    diff_lines(name, effect.before, effect.after)
   })
 
   counted(effects) + examples
@@ -106,7 +133,7 @@ fn example(group: Group) -> List<Text> {
   id = group.changes.key_at(0)
   change = group.changes.value_at(0)
   compared = group.bases.get(id)?.text else change.before else ""
-  diff_lines(visible_name("{id}"), compared, change.after else "", is_new: group.pattern is :new(_))
+  diff_lines(name_of(id), compared, change.after else "", is_new: group.pattern is :new(_))
 }
 
 // `name` is already escaped.
