@@ -167,6 +167,17 @@ test "a mark that clings to the end of a word is one group, whatever the words a
   expect patterns(review) == [:changed([replacing("\u{200c}", "")])]
 }
 
+test "a space after a carriage return is the same mark, and the carriage return is none" {
+  gains_return: (Str, Str, Str) = ("c", "done\n", "done\r\n")
+  trimmed = review_of([("a", "done \n", "done\n"), ("b", "50%\r \n", "50%\r\n"), gains_return])
+  expect tests_by_group(trimmed) == [["a", "b"], ["c"]]
+  expect patterns(trimmed) == [:changed([replacing(" ", "")]), :changed([replacing("\n", "\r\n")])]
+
+  padded = review_of([("a", "done\n", "done \n"), ("b", "50%\r\n", "50%\r \n"), gains_return])
+  expect tests_by_group(padded) == [["a", "b"], ["c"]]
+  expect patterns(padded)[0] == :changed([replacing("", " ")])
+}
+
 test "any mark on any of three short lines is the only replacement" {
   mark = each(",", "'", "},", "...", " ", "\t", " \\", " //", "。")
   ending = each("\n", "\r\n")
