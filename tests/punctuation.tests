@@ -181,7 +181,7 @@ test "a space after a carriage return is the same mark, and the carriage return 
 test "any mark on any of three short lines is the only replacement" {
   mark = each(",", "'", "},", "...", " ", "\t", " \\", " //", "。")
   ending = each("\n", "\r\n")
-  starts: List<Text> = ["", "  ", "1", "  }", mark]
+  starts: List<Text> = ["", "  ", "1", "  }", "1\r", mark]
   for picks in 0..starts.size.pow(3) {
     lines = List.filled_by(3, at => starts[picks / starts.size.pow(at) % starts.size])
     unmarked = lines.join(ending)
@@ -207,15 +207,15 @@ table Clinging | text: Str {
 fn spelled(parts: [Clinging]) -> Text { parts.map(part => part.text).join("") }
 
 test "a mark is the only replacement, whatever it could cling to" (
-  lines: List<(Word, List<Clinging>, Bool)>,
+  lines: List<(Word, List<Clinging>, Bool, Bool)>,
   first: Clinging,
   rest: List<Clinging>,
   ending: Ending,
 ) {
   mark = first.text + spelled(rest)
   var unmarked = "first", marked = "first" + mark
-  for (word, tail, is_chosen) in lines {
-    line = ending.text + word.text + spelled(tail)
+  for (word, tail, has_return, is_chosen) in lines {
+    line = ending.text + word.text + spelled(tail) + if has_return { "\r" } else { "" }
     unmarked.add(line)
     marked.add(if is_chosen { line + mark } else { line })
   }
