@@ -56,7 +56,9 @@
 - The empty line after a text's last line feed can gain a mark like any other, so `a\n` and `a\n,`
   are compared by position.
 - A mark may start with a space, as ` \` does. It's still that one replacement on a blank line, where
-  it could be read as indentation. A carriage return before a line feed isn't a mark.
+  it could be read as indentation.
+- A carriage return that's itself gained or lost isn't a mark, or part of one. But a mark may follow
+  one that's kept, so `50%\r \n` to `50%\r\n` just removes a space.
 - A character that clings to the one before it, such as a joiner or a skin tone, can be a mark. So
   `👍` to `👍🏽` replaces `""` with the skin tone. An accent on a word is part of that word.
 - A line or block with hundreds of changes and few distinct words may be described by larger

@@ -66,12 +66,15 @@ fn only_gains_one_mark(before: [Str], after: [Str]) -> Bool {
 
 // Returns what a line has gained just before its ending, or none if it changed in some other way.
 fn added_at_end(before: Str, after: Str) -> Str? {
-  (content, ending) = cut_ending(before)
+  (content, ending) = cut_ending(before, after)
   (try after.strip_prefix(content)).strip_suffix(ending)
 }
 
-fn cut_ending(line: Str) -> (Str, Str) {
-  content = line.strip_suffix("\r\n") else line.trim_suffix("\n")
+// A carriage return is part of the ending only if the marked line has it there too. Otherwise the
+// mark may come between it and the line feed.
+fn cut_ending(line: Str, marked: Str) -> (Str, Str) {
+  is_crlf = line.ends_with("\r\n") and marked.ends_with("\r\n")
+  content = line.trim_suffix(if is_crlf { "\r\n" } else { "\n" })
   (content, line[content.size..])
 }
 
@@ -240,12 +243,12 @@ fn compare_as_mark(edit found: Comparison, before: Str, after: Str) -> Bool {
     has_gained(found, old found, "", "")
   }
 
-  unmarked = if before.size < after.size { before } else { after }
+  (unmarked, marked) = if before.size < after.size { (before, after) } else { (after, before) }
   removed = added_at_end(unmarked, before) else return false
   added = added_at_end(unmarked, after) else return false
   if has_ending(removed) or has_ending(added) or not keeps_words(before, after) { return false }
 
-  (content, ending) = cut_ending(unmarked)
+  (content, ending) = cut_ending(unmarked, marked)
   found.keep(content)
   found.replace(removed, added)
   found.keep(ending)
