@@ -1,10 +1,6 @@
 # Notes
 
 ## Open questions
-- What should a rename do when both tests have a snapshot of the same name? The ticket doesn't say.
-  If a platform has a different text under each, one of them would be lost, against rule 1 or 11. So
-  the whole rename is refused, and names that snapshot, under the new name, and the platform.
-  Otherwise the two become one snapshot, with the platforms of both.
 - Must branches that change different snapshots *always* merge? Git can line one snapshot's lines up
   with another's, if their texts are nearly the same and a branch splits or joins variants. Then the
   merge conflicts or is refused. That was under 1% of drawn merges of such texts, and version 1 failed
@@ -35,6 +31,7 @@
     that wasn't saved for them. Deliberate forgery and a dropped text needn't be noticed.
 14. A report points out exactly those of its snapshots whose tests didn't finish.
 15. A report never lists two different snapshots by the same line.
+16. A rename that would lose a text is refused.
 
 ## Other rules
 - A deleted test looks just like a skipped one, so its snapshots are *unchecked*, and are kept. A
@@ -98,3 +95,4 @@
   no snapshot on any platform, even if the new name is the same. A refused rename moves nothing.
 - A review from before a rename still speaks of the old name. Accepting its changed snapshots is
   stale, its obsolete ones are already gone from there, and its new ones are stored there.
+  Accepting the new name's obsolete ones can remove an equal text that has just moved in.

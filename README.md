@@ -100,7 +100,8 @@ demo/main.stet is a small runner that keeps its ledger in a file and asks about 
 | `ledger.rename_test(from, to)` | Returns the ledger with all of a test's snapshots under a new name, on every platform. It moves nothing if it fails, with `UnknownTest` or `ConflictingSnapshots`. |
 
 If you still need the old ledger after `accept`, as you do when you catch `StaleReview` and carry
-on, the call copies it. That adds up to seconds over ten thousand groups.
+on, the call copies it. That adds up to seconds over ten thousand groups. A `StaleReview`
+names only one snapshot, so if many are stale, review again instead of leaving them out one by one.
 
 ## Marks
 | Approved for this platform | Output | Test finished | Mark |
@@ -135,7 +136,8 @@ lost, so the call fails with `ConflictingSnapshots`. That names the snapshot, un
 and the platform. To settle it, accept a change to one of the two, or its removal, and rename again.
 
 Accept a pending review before you rename, or review again afterward, since its groups still speak
-of the old name.
+of the old name. If a review from before the rename found a snapshot obsolete under the new name,
+accepting that can remove an equal text that has just moved in.
 
 ## Merging saved ledgers
 The saved file has a checksum for each snapshot and platform, which covers their names and their
@@ -178,7 +180,9 @@ same mark, added at or removed from the ends of lines, are one group with that o
 however deeply they're nested. A word is a run of letters, digits and underscores, in any script.
 
 Beyond that rule, the package has to guess which lines correspond, and one change may be split
-among several groups.
+among several groups. Replacements that touch, or are one space apart, may become one, which splits a
+group too. So `foo foo` to `bar bar` isn't grouped with `foo x` to `bar x`, unless a rewrite explains
+both.
 
 A report lists a snapshot as `test / name`, and puts either name in double quotes if it could be
 mistaken, as the test `"a / b"` could. Look-alike letters are printed as they are, and so is a joiner
