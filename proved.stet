@@ -72,6 +72,8 @@ pub fn accept_everything(ledger: Ledger, run: Run, rewrites: Rewrites, also_for:
     }
   } by {
     prove review.statuses.get(id) is none | some(:obsolete)
+
+    // A group can only remove such a snapshot.
     prove every group in groups {
       if group.changes.get(id) is some(change) { change.after is none }
     }

@@ -94,7 +94,11 @@ fn laid_out(ledger: Ledger) -> SavedLedger {
   })
 
   file = SavedLedger { version: 2, snapshots }
+
+  // Each of the ledger's texts is in a variant that lists its platform.
   prove describes(file, ledger)
+
+  // Each platform that's listed has its checksum beside it.
   prove every saved in file.snapshots {
     every variant in saved.variants {
       every platform in variant.platforms {
