@@ -1,8 +1,8 @@
 # approvals
 A Stet package that compares test outputs with approved snapshots, and manages their review. When
 one formatting change alters three hundred outputs, you review and accept them a group at a time.
-Each platform has its own approved texts. The package reads and writes no files, so it fits any
-runner.
+Each platform expects only the texts that were approved for it by name. The package reads and writes
+no files, so it fits any runner.
 
 Add it with `stet add DIR scope/approvals`, where DIR is this folder.
 
@@ -116,8 +116,9 @@ The output of a test that didn't finish may be cut off, but it's grouped and acc
 So a report adds `(test didn't finish)` to each such snapshot in its list, and counts them in a
 warning above the list. Leave them out with `without`, unless you've checked them.
 
-To drop the snapshots of a test that you deleted, list it in `finished`, and accept the obsolete
-group. To retire a platform, do that for all of its tests.
+A deleted test looks just like a skipped one, so its snapshots are unchecked, and are kept. To drop
+them, list the test in `finished`, and accept the obsolete group. To retire a platform, do that for
+all of its tests.
 
 ## Renaming a test
 When you rename a test in your code, rename it in the ledger too. No run or review is needed.
@@ -126,8 +127,8 @@ When you rename a test in your code, rename it in the ledger too. No run or revi
 ledger = ledger.rename_test("login", "sign_in")
 ```
 
-Each snapshot keeps its own name, its platforms and its texts, and nothing is left under the old
-name. If the old name has no snapshot on any platform, the call fails with `UnknownTest`, which
+Each snapshot keeps its own name, its platforms and its texts, and the ledger keeps no trace of the
+old name. If the old name has no snapshot on any platform, the call fails with `UnknownTest`, which
 names it. Otherwise, renaming a test to its own name changes nothing.
 
 If the new name already has snapshots, it gets those of both tests. Two with the same name become
@@ -136,8 +137,9 @@ lost, so the call fails with `ConflictingSnapshots`. That names the snapshot, un
 and the platform. To settle it, accept a change to one of the two, or its removal, and rename again.
 
 Accept a pending review before you rename, or review again afterward, since its groups still speak
-of the old name. If a review from before the rename found a snapshot obsolete under the new name,
-accepting that can remove an equal text that has just moved in.
+of the old name. If you accept them after the rename, its changed snapshots are stale, its obsolete
+ones are already gone from the old name, and its new ones are stored there. If it found a snapshot
+obsolete under the new name, accepting that can remove an equal text that has just moved in.
 
 ## Merging saved ledgers
 The saved file has a checksum for each snapshot and platform, which covers their names and their
@@ -191,8 +193,8 @@ after a character that isn't ASCII, so two different lines can still look the sa
 ## Rewrites
 A rewrite's `apply` is a named function from one text to another, or a call with `_` for the text,
 such as `with_sign(_, "€")`. Rewrites are applied in turn, each to the last one's result, and a text
-is *rewritten* if the final result differs from it. They belong to one review, and are never saved.
-Accepting always stores the run's output.
+is *rewritten* if the final result differs from it, so not if one rewrite undoes another. They belong
+to one review, and are never saved. Accepting always stores the run's output.
 
 | Snapshot whose text is rewritten | Where it goes |
 |-|-|
