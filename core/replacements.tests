@@ -1,50 +1,47 @@
 import random
-
-fn replacing(removed: Str, added: Str) -> Replacement { Replacement { removed, added } }
+import /tests/helpers { replacement }
 
 expect between("same\n", "same\n").is_empty()
-expect between("", "text") == [replacing("", "text")]
-expect between("text", "text\n") == [replacing("", "\n")]
-expect between("a\nb\n", "a\nnew\nb\n") == [replacing("", "new\n")]
-expect between("a\nb\n", "a\r\nb\r\n") == [replacing("\n", "\r\n")]
-expect between("total 100", "total 101") == [replacing("100", "101")]
+expect between("", "text") == [replacement("", "text")]
+expect between("text", "text\n") == [replacement("", "\n")]
+expect between("a\nb\n", "a\nnew\nb\n") == [replacement("", "new\n")]
+expect between("a\nb\n", "a\r\nb\r\n") == [replacement("\n", "\r\n")]
+expect between("total 100", "total 101") == [replacement("100", "101")]
 
 test "a replacement is listed once, wherever and however often it's made" {
-  quotes: List<Replacement> = [replacing(`"`, "'")]
+  quotes: List<Replacement> = [replacement(`"`, "'")]
   expect between(`say "hi"`, "say 'hi'") == quotes
   expect between("a: \"x\", b: \"y\"\nc\nd: \"z\"\n", "a: 'x', b: 'y'\nc\nd: 'z'\n") == quotes
 }
 
 test "a change of indentation is only that" {
   before = "a \{\n  b \{\n    c \{\n      d\n    }\n  }\n}\n"
-  expect between(before, before.replace("  ", "    ")).all(replacement => {
-    replacement.removed.is_empty() and replacement.added.is_blank()
-  })
+  expect between(before, before.replace("  ", "    "))
+    .all(made => { made.removed.is_empty() and made.added.is_blank() })
 }
 
 test "a field that's added after a closing brace is one insertion" {
   before = "\{\n  a: \{\n    b: 1\n  }\n}\n"
   after = "\{\n  a: \{\n    b: 1\n  },\n  v: 2\n}\n"
-  expect between(before, after) == [replacing("", ",\n  v: 2")]
+  expect between(before, after) == [replacement("", ",\n  v: 2")]
 }
 
 test "a long text with a change on every line has one replacement" {
   before = List.filled_by(3000, n => "row: {n % 7}, {n % 3}\n").join("")
-  expect between(before, before.replace(":", " =")) == [replacing(":", " =")]
+  expect between(before, before.replace(":", " =")) == [replacement(":", " =")]
 }
 
 // Whether `before` can be made into `after` by keeping bytes and making the listed replacements.
 // It tries every way, and knows nothing of lines or words.
-fn is_explained(before: [u8], after: [u8], allowed: [Replacement]) -> Bool {
+fn can_become(before: [u8], after: [u8], allowed: [Replacement]) -> Bool {
   var reached = Set.of([(0, 0)]), next = 0
   while next < reached.size {
     (i, j) = reached.key_at(next)
     next += 1
     if i < before.size and j < after.size and before[i] == after[j] { reached.add((i + 1, j + 1)) }
-    for replacement in allowed {
-      if before[i..].starts_with(replacement.removed)
-          and after[j..].starts_with(replacement.added) {
-        reached.add((i + replacement.removed.size, j + replacement.added.size))
+    for made in allowed {
+      if before[i..].starts_with(made.removed) and after[j..].starts_with(made.added) {
+        reached.add((i + made.removed.size, j + made.added.size))
       }
     }
   }
@@ -52,12 +49,12 @@ fn is_explained(before: [u8], after: [u8], allowed: [Replacement]) -> Bool {
   reached.has((before.size, after.size))
 }
 
-expect not is_explained("a: 1", "a = 2", [replacing(":", " =")])
+expect not can_become("a: 1", "a = 2", [replacement(":", " =")])
 
 fn expect_nothing_hidden(before: Str, after: Str) {
   found = between(before, after)
   expect found.is_empty() == (before == after)
-  expect is_explained(before, after, found)
+  expect can_become(before, after, found)
 }
 
 test "no difference between two texts is left out" (before: Text, after: Text) {

@@ -1,4 +1,6 @@
-import approvals { Group, Ledger, Output, Review, Rewrite, Rewrites, Run, Snapshot, SnapshotId }
+import approvals {
+  Group, Ledger, Output, Replacement, Review, Rewrite, Rewrites, Run, Snapshot, SnapshotId,
+}
 
 pub fn id(test: Str, name: Str = "") -> SnapshotId { SnapshotId { test, name } }
 
@@ -29,9 +31,20 @@ pub fn only_group(ledger: Ledger, run: Run) -> Group {
   group
 }
 
+pub fn replacement(removed: Str, added: Str) -> Replacement { Replacement { removed, added } }
+
+// Lists the replacements that a review with no rewrites finds between two texts.
+pub fn replacements_between(before: Str, after: Str) -> List<Replacement> {
+  match review_of([("a", before, after)]).groups.map(group => group.pattern) {
+    [] if before == after => []
+    [:changed(made)] => made
+    else => panic("expected one changed group")
+  }
+}
+
 fn replaced(text: Str, removed: Str, added: Str) -> Text { text.replace(removed, added) }
 
-pub fn replacing(name: Str, removed: Str, added: Str) -> Rewrite {
+pub fn rewrite_named(name: Str, removed: Str, added: Str) -> Rewrite {
   Rewrite { name, apply: replaced(_, removed, added) }
 }
 
@@ -45,5 +58,5 @@ fn with_thousands(text: Str) -> Text {
 }
 
 pub fn thousands() -> Rewrite { Rewrite { name: "thousands", apply: with_thousands } }
-pub fn euro() -> Rewrite { replacing("euro", "$", "€") }
-pub fn commas() -> Rewrite { replacing("commas", "\n", ",\n") }
+pub fn euro() -> Rewrite { rewrite_named("euro", "$", "€") }
+pub fn commas() -> Rewrite { rewrite_named("commas", "\n", ",\n") }

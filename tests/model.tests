@@ -1,10 +1,10 @@
 // Plays out histories in which reviews from several platforms pile up and are accepted in any
 // order, while tests are renamed, against a plain table that's written from the spec.
 import approvals {
-  Change, ConflictingSnapshots, Group, Ledger, Output, Pattern, Replacement, Review, Rewrite,
-  Rewrites, Run, SnapshotId, StaleReview, Status, UnknownTest,
+  Change, ConflictingSnapshots, Group, Ledger, Output, Pattern, Review, Rewrite, Rewrites, Run,
+  SnapshotId, StaleReview, Status, UnknownTest,
 }
-import ./helpers { review_of }
+import ./helpers { replacements_between }
 
 // There are few of everything, so that steps often meet.
 type Platform = linux | mac | windows
@@ -69,13 +69,6 @@ fn model_status(model: Model, run: Run, id: SnapshotId) -> Status? {
   }
 
   if run.finished.has(id.test) { :obsolete } else { :unchecked }
-}
-
-// The usual rules, as a review with no rewrites follows them.
-fn replacements_between(before: Str, after: Str) -> List<Replacement> {
-  if before == after { return [] }
-  :changed(made) = review_of([("a", before, after)]).groups[0].pattern else panic("not changed")
-  made
 }
 
 // Returns the pattern of an output's group, and the text that's rewritten for it, if one is.

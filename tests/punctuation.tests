@@ -1,25 +1,26 @@
 // Outputs whose lines keep their indentation and their words.
 import approvals { Ledger, Pattern, Replacement, Review }
-import ./helpers { approved, id, only_group, output, review_of, run_on, tests_by_group }
+import ./helpers {
+  approved, id, only_group, output, replacement, replacements_between, review_of, run_on,
+  tests_by_group,
+}
 
 const flat = "\{\n  a: 1\n}\n"
 const flat_with_commas = "\{\n  a: 1,\n}\n"
 const nested = "\{\n  a: \{\n    b: \{\n      c: 1\n    }\n  },\n  d: 2\n}\n"
 const nested_with_commas = "\{\n  a: \{\n    b: \{\n      c: 1,\n    },\n  },\n  d: 2,\n}\n"
 
-fn replacing(removed: Str, added: Str) -> Replacement { Replacement { removed, added } }
-
 fn patterns(review: Review) -> List<Pattern> { review.groups.map(group => group.pattern) }
 
 test "turning on trailing commas is one group" {
   review = review_of([("a", flat, flat_with_commas), ("b", nested, nested_with_commas)])
-  expect patterns(review) == [:changed([replacing("", ",")])]
+  expect patterns(review) == [:changed([replacement("", ",")])]
   expect tests_by_group(review) == [["a", "b"]]
 }
 
 test "turning off trailing commas is one group" {
   review = review_of([("a", flat_with_commas, flat), ("b", nested_with_commas, nested)])
-  expect patterns(review) == [:changed([replacing(",", "")])]
+  expect patterns(review) == [:changed([replacement(",", "")])]
   expect tests_by_group(review) == [["a", "b"]]
 }
 
@@ -33,7 +34,7 @@ test "changing braces to square brackets is one group" {
     ),
   ])
 
-  expect patterns(review) == [:changed([replacing("\{", "["), replacing("}", "]")])]
+  expect patterns(review) == [:changed([replacement("\{", "["), replacement("}", "]")])]
   expect tests_by_group(review) == [["a", "b"]]
 }
 
@@ -41,14 +42,14 @@ test "removing commas doesn't move a value that's repeated" {
   before = "\{\n  \"email\": [\n    true\n  ],\n  \"items\": [\n    true,\n    null,\n    true\n"
     + "  ],\n  \"city\": 93.7,\n  \"count\": 460,\n  \"price\": 97.0,\n  \"level\": \"user\"\n}\n"
   review = review_of([("a", before, before.replace(",", ""))])
-  expect patterns(review) == [:changed([replacing(",", "")])]
+  expect patterns(review) == [:changed([replacement(",", "")])]
 }
 
 test "trailing commas on a new platform are one group, and leave the old platform alone" {
   ledger = Ledger.of([approved("a", "linux", flat), approved("b", "linux", nested)])
   run = run_on("mac", [output("a", flat_with_commas), output("b", nested_with_commas)])
   group = only_group(ledger, run)
-  expect group.pattern == :ported(from: "linux", replacements: [replacing("", ",")])
+  expect group.pattern == :ported(from: "linux", replacements: [replacement("", ",")])
   expect group.changes.keys() == [id("a"), id("b")]
 
   updated = ledger.accept(group)
@@ -69,7 +70,7 @@ test "a changed value is kept out of the group of trailing commas" {
 
 test "lines that moved up are not compared by position" {
   review = review_of([("a", "a\nb\nc\n", "b\nc\nd\n")])
-  expect patterns(review) == [:changed([replacing("", "d\n"), replacing("a\n", "")])]
+  expect patterns(review) == [:changed([replacement("", "d\n"), replacement("a\n", "")])]
 }
 
 test "a field that's added is one group, whatever it comes after" {
@@ -78,7 +79,7 @@ test "a field that's added is one group, whatever it comes after" {
     ("b", "\{\n  a: \{\n    b: 1\n  }\n}\n", "\{\n  a: \{\n    b: 1\n  },\n  v: 2\n}\n"),
   ])
 
-  expect patterns(review) == [:changed([replacing("", ",\n  v: 2")])]
+  expect patterns(review) == [:changed([replacement("", ",\n  v: 2")])]
   expect tests_by_group(review) == [["a", "b"]]
 }
 
@@ -126,8 +127,8 @@ test "a mark that's added to or removed from the ends of lines is the only repla
 ) {
   (unmarked, marked) = unmarked_and_marked(lines, mark, ending)
   for (before, after, made) in [
-    (unmarked, marked, replacing("", mark.text)),
-    (marked, unmarked, replacing(mark.text, "")),
+    (unmarked, marked, replacement("", mark.text)),
+    (marked, unmarked, replacement(mark.text, "")),
   ] {
     ledger = Ledger.of([approved("a", "linux", before)])
     expect only_group(ledger, run_on("linux", [output("a", after)])).pattern == :changed([made])
@@ -138,14 +139,14 @@ test "a mark that's added to or removed from the ends of lines is the only repla
 
 test "a mark on some of several equal lines is the only replacement" {
   review = review_of([("a", "first\r\né\r\né\r\né", "first,\r\né,\r\né\r\né,")])
-  expect patterns(review) == [:changed([replacing("", ",")])]
+  expect patterns(review) == [:changed([replacement("", ",")])]
 }
 
 test "a mark may be all that a last line has" {
   review = review_of([("a", flat, flat_with_commas + ","), ("b", nested, nested_with_commas + ",")])
-  expect patterns(review) == [:changed([replacing("", ",")])]
+  expect patterns(review) == [:changed([replacement("", ",")])]
   expect patterns(review_of([("b", nested_with_commas + ",", nested)]))
-    == [:changed([replacing(",", "")])]
+    == [:changed([replacement(",", "")])]
 }
 
 test "a mark that starts with a space may be all that a line has" {
@@ -154,28 +155,29 @@ test "a mark that starts with a space may be all that a line has" {
     ("b", "x\n\n\ny\n", "x\n ;\n\ny ;\n"),
     ("c", "\n\n", " ;\n\n ;"),
   ])
-  expect patterns(review) == [:changed([replacing("", " ;")])]
+  expect patterns(review) == [:changed([replacement("", " ;")])]
 }
 
 test "a comma after an end-of-verse sign is in the group of trailing commas" {
   review = review_of([("a", "x\n", "x,\n"), ("b", "آية \u{6dd}\n", "آية \u{6dd},\n")])
-  expect patterns(review) == [:changed([replacing("", ",")])]
+  expect patterns(review) == [:changed([replacement("", ",")])]
 }
 
 test "a mark that clings to the end of a word is one group, whatever the words are" {
   review = review_of([("a", "one\u{200c}\n", "one\n"), ("b", "two\u{200c}\n", "two\n")])
-  expect patterns(review) == [:changed([replacing("\u{200c}", "")])]
+  expect patterns(review) == [:changed([replacement("\u{200c}", "")])]
 }
 
 test "a space after a carriage return is the same mark, and the carriage return is none" {
   gains_return: (Str, Str, Str) = ("c", "done\n", "done\r\n")
   trimmed = review_of([("a", "done \n", "done\n"), ("b", "50%\r \n", "50%\r\n"), gains_return])
   expect tests_by_group(trimmed) == [["a", "b"], ["c"]]
-  expect patterns(trimmed) == [:changed([replacing(" ", "")]), :changed([replacing("\n", "\r\n")])]
+  expect patterns(trimmed)
+    == [:changed([replacement(" ", "")]), :changed([replacement("\n", "\r\n")])]
 
   padded = review_of([("a", "done\n", "done \n"), ("b", "50%\r\n", "50%\r \n"), gains_return])
   expect tests_by_group(padded) == [["a", "b"], ["c"]]
-  expect patterns(padded)[0] == :changed([replacing("", " ")])
+  expect patterns(padded)[0] == :changed([replacement("", " ")])
 }
 
 test "any mark on any of three short lines is the only replacement" {
@@ -187,8 +189,8 @@ test "any mark on any of three short lines is the only replacement" {
     unmarked = lines.join(ending)
     for chosen in 1..8 {
       marked = List.filled_by(3, at => lines[at] + mark.repeat((chosen >> at) & 1)).join(ending)
-      expect replacements_between(unmarked, marked) == Set.of([replacing("", mark)])
-      expect replacements_between(marked, unmarked) == Set.of([replacing(mark, "")])
+      expect replacements_between(unmarked, marked) == [replacement("", mark)]
+      expect replacements_between(marked, unmarked) == [replacement(mark, "")]
     }
   }
 }
@@ -220,8 +222,8 @@ test "a mark is the only replacement, whatever it could cling to" (
     marked.add(if is_chosen { line + mark } else { line })
   }
 
-  expect replacements_between(unmarked, marked) == Set.of([replacing("", mark)])
-  expect replacements_between(marked, unmarked) == Set.of([replacing(mark, "")])
+  expect replacements_between(unmarked, marked) == [replacement("", mark)]
+  expect replacements_between(marked, unmarked) == [replacement(mark, "")]
 }
 
 test "a mark that clings is one group, at the end of a line or inside one" {
@@ -231,8 +233,7 @@ test "a mark that clings is one group, at the end of a line or inside one" {
 }
 
 test "an accent that a word gains is a change to that word" {
-  expect replacements_between("cafe\n", "cafe\u{301}\n")
-    == Set.of([replacing("cafe", "cafe\u{301}")])
+  expect replacements_between("cafe\n", "cafe\u{301}\n") == [replacement("cafe", "cafe\u{301}")]
 }
 
 test "an empty line that moves past a brace isn't taken for a mark" {
@@ -242,9 +243,9 @@ test "an empty line that moves past a brace isn't taken for a mark" {
 
 test "a last line may gain or lose its ending as the punctuation changes" {
   expect patterns(review_of([("b", nested.trim(), nested_with_commas)]))
-    == [:changed([replacing("", "\n"), replacing("", ",")])]
+    == [:changed([replacement("", "\n"), replacement("", ",")])]
   expect patterns(review_of([("b", nested, nested_with_commas.trim())]))
-    == [:changed([replacing("", ","), replacing("\n", "")])]
+    == [:changed([replacement("", ","), replacement("\n", "")])]
 }
 
 type FurtherChange = word | indentation | other_mark | line_ending | new_line | lost_line
@@ -276,14 +277,6 @@ test "an output with a further change is kept out of a mark's group" (
   expect tests_by_group(review) == [["a", "b"], ["c"]]
 }
 
-fn replacements_between(before: Str, after: Str) -> Set<Replacement> {
-  match patterns(review_of([("a", before, after)])) {
-    [] => Set()
-    [:changed(made)] => Set.of(made)
-    else => panic("expected at most one changed group")
-  }
-}
-
 // The marks on either side of a line's word, and what ends the line.
 data Punctuation { left: Mark?, right: Mark?, ending: Ending }
 
@@ -301,10 +294,10 @@ test "new punctuation makes just the replacements that each line makes alone" (
     new_line = now.around(depth, word, indent)
     before.add(old_line)
     after.add(new_line)
-    made.add_all(replacements_between(old_line, new_line))
+    made.extend(replacements_between(old_line, new_line))
   }
 
-  expect replacements_between(before, after) == made
+  expect replacements_between(before, after) == made.into_list().sorted()
 }
 
 test "lines that moved up are an insertion and a deletion, if their words or indentation differ" {
@@ -322,5 +315,5 @@ test "lines that moved up are an insertion and a deletion, if their words or ind
     .map(line => line + "\n")
 
   expect replacements_between(lines[..3].join(""), lines[1..].join(""))
-    == Set.of([replacing(lines[0], ""), replacing("", lines[3])])
+    == [replacement("", lines[3]), replacement(lines[0], "")]
 }

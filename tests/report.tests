@@ -3,7 +3,9 @@ import approvals {
   Snapshot, SnapshotId, StaleReview,
 }
 import unicode
-import ./helpers { approved, euro, id, only_group, output, replacing, review_of, run_on, thousands }
+import ./helpers {
+  approved, euro, id, only_group, output, review_of, rewrite_named, run_on, thousands,
+}
 
 fn report_of_new(text: Str) -> Text {
   only_group(Ledger.new(), run_on("linux", [output("a", text)])).report()
@@ -126,7 +128,7 @@ test "an explained group's report counts and shows each rewrite, whatever is lef
 test "any other rewritten group's report counts the rewrites, and shows only what remains" {
   group = review_of(
     [("a", "$1200\nred\n", "€1,200\nblue\n"), ("b", "red 3400\n", "blue 3,400\n")],
-    [replacing("unused", "?", "!"), thousands(), euro()],
+    [rewrite_named("unused", "?", "!"), thousands(), euro()],
   ).groups[0]
 
   expect group.report() == """
@@ -181,14 +183,14 @@ test "a rewritten ported group's report names the platform too" {
 }
 
 test "a rewrite counts even if a later one undoes it" {
-  rewrites = [replacing("there", "x", "y"), replacing("back", "y", "x"), euro()]
+  rewrites = [rewrite_named("there", "x", "y"), rewrite_named("back", "y", "x"), euro()]
   report = review_of([("a", "x $\n", "x €\n")], rewrites).groups[0].report()
   expect report.contains("\n  there altered 1\n  back altered 1\n  euro altered 1\n")
   expect report.contains("In a, by back:\n  @@ -1 +1 @@\n  -y $\n  +x $\n")
 }
 
 test "a rewrite's name and its example are escaped like any others" {
-  rewrite = replacing("tab\u{1b}\u{200b}\n", " ", "\t")
+  rewrite = rewrite_named("tab\u{1b}\u{200b}\n", " ", "\t")
   review = review_of([("a", "x y\n", "x\ty\n"), ("b", "x y\n", "x\tz\n")], [rewrite])
   [explained, other] = review.groups.map(group => group.report()) else panic("expected two groups")
   expect [explained, other].all(report => report.contains(`  tab\u{1b}\u{200b}\n altered 1`))

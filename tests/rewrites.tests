@@ -1,6 +1,6 @@
 import approvals { DuplicateRewrite, Ledger, Pattern, Replacement, Review, Rewrites, StaleReview }
 import ./helpers {
-  approved, commas, euro, id, output, replacing, review_of, run_on, tests_by_group, thousands,
+  approved, commas, euro, id, output, review_of, rewrite_named, run_on, tests_by_group, thousands,
 }
 
 fn changed_by(removed: Str, added: Str) -> Pattern { :changed([Replacement { removed, added }]) }
@@ -51,8 +51,8 @@ test "explained outputs are one group, whichever rewrites altered each" {
 }
 
 test "each rewrite is given the last one's result" {
-  first = replacing("first", "x", "y")
-  second = replacing("second", "y", "z")
+  first = rewrite_named("first", "x", "y")
+  second = rewrite_named("second", "y", "z")
   expect review_of([("a", "x\n", "z\n")], [first, second]).groups[0].is_explained()
 
   group = review_of([("a", "x\n", "z\n")], [second, first]).groups[0]
@@ -60,8 +60,8 @@ test "each rewrite is given the last one's result" {
 }
 
 test "two rewrites with one name are refused" {
-  first = replacing("letters", "x", "y")
-  second = each(replacing("letters", "y", "z"), first)
+  first = rewrite_named("letters", "x", "y")
+  second = each(rewrite_named("letters", "y", "z"), first)
   expect review_of([("a", "x\n", "z\n")], [first, euro(), second]) fails DuplicateRewrite {
     name: "letters",
   }
@@ -79,7 +79,7 @@ test "a rewritten snapshot doesn't share a group with one that isn't" {
 
 test "a text isn't rewritten if one rewrite undoes another" {
   tests: List<(Str, Str, Str)> = [("a", "x red\n", "x blue\n"), ("b", "red\n", "blue\n")]
-  expect review_of(tests, [replacing("there", "x", "y"), replacing("back", "y", "x")])
+  expect review_of(tests, [rewrite_named("there", "x", "y"), rewrite_named("back", "y", "x")])
     == review_of(tests)
 }
 
@@ -200,7 +200,7 @@ test "a matching snapshot that the change didn't reach is missed, and an uncheck
 test "missed snapshots are in order, and leave out those that the rewrites leave as they were" {
   review = review_of(
     [("d", "1400", "1400"), ("c", "x", "x"), ("b", "14", "14"), ("a", "1300", "1300")],
-    [thousands(), replacing("there", "x", "y"), replacing("back", "y", "x")],
+    [thousands(), rewrite_named("there", "x", "y"), rewrite_named("back", "y", "x")],
   )
 
   expect review.missed == [id("a"), id("d")]
