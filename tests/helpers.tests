@@ -42,6 +42,18 @@ pub fn replacements_between(before: Str, after: Str) -> List<Replacement> {
   }
 }
 
+// Expects a file to be refused, or else to give only texts that one of the ledgers has there.
+pub fn expect_only_saved_texts(file: [u8], saved: [Ledger]) {
+  ledger = Ledger.from_json(file) catch _ { return }
+  for id in ledger.ids() {
+    for variant in ledger.variants(id) {
+      for platform in variant.platforms {
+        expect saved.any(source => source.expected(id, platform) == variant.text)
+      }
+    }
+  }
+}
+
 fn replaced(text: Str, removed: Str, added: Str) -> Text { text.replace(removed, added) }
 
 pub fn rewrite_named(name: Str, removed: Str, added: Str) -> Rewrite {

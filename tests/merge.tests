@@ -1,8 +1,9 @@
-// Saved ledgers that were merged line by line, as git does it, or edited by hand.
-import approvals { Ledger, Snapshot, SnapshotId }
+// Saved ledgers that were merged line by line, as git does it. A merge may conflict, so each test
+// says what reading the file gives if it doesn't.
+import approvals { Ledger, Snapshot, SnapshotId, UnsavedText }
 import diff
 import random
-import ./helpers { approved, only_group, output, run_on }
+import ./helpers { approved, expect_only_saved_texts, only_group, output, run_on }
 
 fn accepting(ledger: Ledger, test: Str, platform: Str, text: Str) -> Ledger {
   ledger.accept(only_group(ledger, run_on(platform, [output(test, text)])))
@@ -13,21 +14,15 @@ fn merged(base: Ledger, ours: Ledger, theirs: Ledger) -> List<u8>? {
   diff.merge(base.to_json(), ours.to_json(), theirs.to_json()).text()
 }
 
-fn is_refused(file: [u8], naming: [Str]) -> Bool {
-  _ = Ledger.from_json(file) catch e { return naming.all(name => "{e}".contains(name)) }
-  false
-}
-
-fn conflicts_or_is_refused(merge: List<u8>?, naming: [Str]) -> Bool {
-  is_refused(merge else return true, naming)
-}
-
 test "a merge doesn't give one platform's new text to another" {
   base = Ledger.of([approved("lunch", "linux", "Soup $6\nTotal $6\n")])
   ours = accepting(base, "lunch", "mac", "Soup $6\nTotal $6\n")
   theirs = accepting(base, "lunch", "linux", "Soup €6\nTotal €6\n")
-  file = merged(base, ours, theirs)
-  expect conflicts_or_is_refused(file, naming: ["lunch", "mac"])
+  expect merged(base, ours, theirs) is not some(file)
+    or Ledger.from_json(file) fails UnsavedText {
+      id: SnapshotId { test: "lunch", name: "" },
+      platform: "mac",
+    }
 }
 
 fn forbidden() -> Ledger {
@@ -36,8 +31,8 @@ fn forbidden() -> Ledger {
 
 test "a merge with a rename doesn't give one test's new text to another" {
   ours = accepting(forbidden(), "admin", "linux", "200 OK\n")
-  file = merged(forbidden(), ours, forbidden().rename_test("admin", "staff"))
-  expect conflicts_or_is_refused(file, naming: [])
+  expect merged(forbidden(), ours, forbidden().rename_test("admin", "staff")) is not some(file)
+    or Ledger.from_json(file) fails UnsavedText { .. }
 }
 
 test "branches that change different snapshots merge, and are read" {
@@ -50,37 +45,12 @@ test "branches that change different snapshots merge, and are read" {
 fn page(text: Str) -> Ledger { Ledger.of([approved("page", "linux", text)]) }
 
 test "a merge doesn't combine two changes to one text" {
-  file = merged(page("a\nb\nc\nd\ne\n"), page("A\nb\nc\nd\ne\n"), page("a\nb\nc\nd\nE\n"))
-  expect conflicts_or_is_refused(file, naming: ["page", "linux"])
-}
-
-test "a line that's changed by hand is refused" {
-  file = page("a\nb\nc\nd\ne\n").to_json().replace(`"c"`, `"C"`)
-  expect is_refused(file, naming: ["page", "linux"])
-}
-
-test "a file of version 1 is read, and once it's saved again a changed platform is refused" {
-  ledger = Ledger.from_json(
-    `{"version":1,"snapshots":[{"test":"path","name":"","variants":[`
-      + `{"platforms":["linux","mac"],"lines":["a/b",""]}]}]}`
-  )
-  expect ledger == Ledger.of(["linux", "mac"].map(platform => approved("path", platform, "a/b\n")))
-
-  file = ledger.to_json().replace("\n", each("\n", "\r\n"))
-  expect Ledger.from_json(file) == ledger
-  expect is_refused(file.replace("mac", "windows"), naming: ["path", "windows"])
-}
-
-// Expects a file to be refused, or else to give only texts that one of the ledgers has there.
-fn expect_only_saved_texts(file: [u8], saved: [Ledger]) {
-  ledger = Ledger.from_json(file) catch _ { return }
-  for id in ledger.ids() {
-    for variant in ledger.variants(id) {
-      for platform in variant.platforms {
-        expect saved.any(source => source.expected(id, platform) == variant.text)
-      }
+  merge = merged(page("a\nb\nc\nd\ne\n"), page("A\nb\nc\nd\ne\n"), page("a\nb\nc\nd\nE\n"))
+  expect merge is not some(file)
+    or Ledger.from_json(file) fails UnsavedText {
+      id: SnapshotId { test: "page", name: "" },
+      platform: "linux",
     }
-  }
 }
 
 // There are few of everything, so that one part of a file often looks like another.
@@ -158,25 +128,6 @@ test "drawn branches that change different snapshots' texts merge, and are read"
     } else {
       // Unlike git, `diff.merge` may conflict if both sides gain the same line, however far apart.
       expect gained_lines(base, ours).has_any(gained_lines(base, theirs))
-    }
-  }
-}
-
-test "no run of lines that's cut from a file, or replaced by another line, gives an unsaved text" {
-  ledger = Ledger.of([
-    approved("a", "linux", "one\ntwo\n"),
-    approved("a", "mac", "one\ntwo\n"),
-    approved("a", "windows", "three\n"),
-    Snapshot { id: SnapshotId { test: "b", name: "page" }, platform: "mac", text: "four" },
-  ])
-
-  file = ledger.to_json()
-  lines = file.lines()
-  for from in 0..lines.size {
-    for to in from..lines.size {
-      for put in Set.of(lines + [""]) {
-        expect_only_saved_texts(lines[..from].join("") + put + lines[to..].join(""), [ledger])
-      }
     }
   }
 }

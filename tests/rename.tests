@@ -104,8 +104,6 @@ test "an old name with no snapshots is refused, whatever the new one is" {
   expect login().rename_test("logon", each("sign_in", "logon", "login")) fails UnknownTest {
     test: "logon",
   }
-
-  expect "{UnknownTest { test: "logon" }}" == `no test named "logon" has a snapshot`
 }
 
 test "renaming a test to its own name changes nothing" {

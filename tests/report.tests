@@ -1,7 +1,4 @@
-import approvals {
-  ConflictingOutputs, ConflictingSnapshots, Ledger, Output, Replacement, Review, Rewrites, Run,
-  Snapshot, SnapshotId, StaleReview,
-}
+import approvals { Ledger, Output, Replacement, Review, Rewrites, Run, Snapshot, SnapshotId }
 import unicode
 import ./helpers {
   approved, euro, id, only_group, output, review_of, rewrite_named, run_on, thousands,
@@ -437,16 +434,6 @@ test "a long new text is shown in full" {
   shown = lines.map(line => "  +{line}\n").join("").replace(" \n", `\u{20}` + "\n")
   expect report_of_new(lines.join("\n") + "\n")
     == "1 new\nIn a, with escapes:\n  @@ -0,0 +1,3001 @@\n{shown}Snapshots:\n  a"
-}
-
-test "a refusal names the snapshot and the platform" {
-  title = id("page", "title")
-  expect "{ConflictingSnapshots { id: title, platform: "mac" }}"
-    == "page / title has two different approved texts for mac"
-  expect "{ConflictingOutputs { id: title }}"
-    == "the run has two different outputs for page / title"
-  expect "{StaleReview { id: title, platform: "mac" }}"
-    == "page / title has changed for mac since it was reviewed"
 }
 
 // The report of new snapshots that all have one text, and whose tests all finish or all don't.

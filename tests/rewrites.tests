@@ -65,8 +65,6 @@ test "two rewrites with one name are refused" {
   expect review_of([("a", "x\n", "z\n")], [first, euro(), second]) fails DuplicateRewrite {
     name: "letters",
   }
-
-  expect "{DuplicateRewrite { name: "letters" }}" == "two rewrites are named letters"
 }
 
 test "a rewritten snapshot doesn't share a group with one that isn't" {

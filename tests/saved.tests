@@ -1,6 +1,7 @@
+// Saved files: their layout, version 1, and those that were edited by hand or damaged.
 import approvals { ConflictingSnapshots, Ledger, Snapshot, SnapshotId, UnsavedText }
 import json
-import ./helpers { approved }
+import ./helpers { approved, expect_only_saved_texts }
 
 const file = """
   \{
@@ -43,10 +44,6 @@ const file = """
 
   """
 
-const version_1 = `{"version":1,"snapshots":[{"test":"path","name":"","variants":[`
-  + `{"platforms":["linux","mac"],"lines":["a/b",""]},`
-  + `{"platforms":["windows"],"lines":["a/b\r",""]}]}]}`
-
 test "the file has each variant once, line by line" {
   ledger = Ledger.of([
     approved("path", "windows", "a/b\r\n"),
@@ -56,34 +53,6 @@ test "the file has each variant once, line by line" {
 
   expect ledger.to_json() == file
   expect Ledger.from_json(file) == ledger
-}
-
-test "a file of version 1 is read, and saved as version 2" {
-  expect Ledger.from_json(version_1).to_json() == file
-}
-
-test "a file that mixes the two versions is checked" {
-  mixed = each(
-    version_1.replace(`"version":1`, `"version":2`),
-    file.replace(`"version": 2`, `"version": 1`).replace("a/b", "a/c"),
-  )
-
-  expect Ledger.from_json(mixed) fails UnsavedText { platform: "linux", .. }
-}
-
-test "a refusal names the snapshot and platform that weren't saved with their text" {
-  (edited, test, name, platform) = each(
-    (file.replace(`a/b\r`, "a/b"), "path", "", "windows"),
-    (file.replace(`"mac"`, `"mac", "wasm"`), "path", "", "wasm"),
-    (file.replace(`"path"`, `"pa"`).replace(`"name": ""`, `"name": "th"`), "pa", "th", "linux"),
-  )
-
-  _ = Ledger.from_json(edited) catch UnsavedText(refusal) {
-    expect refusal == UnsavedText { id: SnapshotId { test, name }, platform }
-    return
-  }
-
-  panic("expected a refusal")
 }
 
 test "a checkout that changes the file's line endings changes no snapshot" {
@@ -118,6 +87,80 @@ test "any ledger reads back, and its file doesn't depend on order" (
   expect snapshots.all(
     snapshot => read_back.expected(snapshot.id, snapshot.platform) == snapshot.text
   )
+}
+
+// Version 1, which has no checksums.
+
+const version_1 = `{"version":1,"snapshots":[{"test":"path","name":"","variants":[`
+  + `{"platforms":["linux","mac"],"lines":["a/b",""]},`
+  + `{"platforms":["windows"],"lines":["a/b\r",""]}]}]}`
+
+test "a file of version 1 is read, and saved as version 2" {
+  expect Ledger.from_json(version_1).to_json() == file
+}
+
+test "a file that mixes the two versions is checked" {
+  mixed = each(
+    version_1.replace(`"version":1`, `"version":2`),
+    file.replace(`"version": 2`, `"version": 1`).replace("a/b", "a/c"),
+  )
+
+  expect Ledger.from_json(mixed) fails UnsavedText { platform: "linux", .. }
+}
+
+test "a file of version 1 is read, and once it's saved again a changed platform is refused" {
+  ledger = Ledger.from_json(
+    `{"version":1,"snapshots":[{"test":"path","name":"","variants":[`
+      + `{"platforms":["linux","mac"],"lines":["a/b",""]}]}]}`
+  )
+  expect ledger == Ledger.of(["linux", "mac"].map(platform => approved("path", platform, "a/b\n")))
+
+  saved = ledger.to_json().replace("\n", each("\n", "\r\n"))
+  expect Ledger.from_json(saved) == ledger
+  expect Ledger.from_json(saved.replace("mac", "windows")) fails UnsavedText {
+    id: SnapshotId { test: "path", name: "" },
+    platform: "windows",
+  }
+}
+
+// Files that were edited by hand or damaged.
+
+test "a line that's changed by hand is refused" {
+  edited = Ledger.of([approved("page", "linux", "a\nb\nc\nd\ne\n")]).to_json().replace(`"c"`, `"C"`)
+  expect Ledger.from_json(edited) fails UnsavedText {
+    id: SnapshotId { test: "page", name: "" },
+    platform: "linux",
+  }
+}
+
+test "a refusal names the snapshot and platform that weren't saved with their text" {
+  (edited, test, name, platform) = each(
+    (file.replace(`a/b\r`, "a/b"), "path", "", "windows"),
+    (file.replace(`"mac"`, `"mac", "wasm"`), "path", "", "wasm"),
+    (file.replace(`"path"`, `"pa"`).replace(`"name": ""`, `"name": "th"`), "pa", "th", "linux"),
+  )
+
+  expect Ledger.from_json(edited) fails UnsavedText(refusal)
+    and refusal == UnsavedText { id: SnapshotId { test, name }, platform }
+}
+
+test "no run of lines that's cut from a file, or replaced by another line, gives an unsaved text" {
+  ledger = Ledger.of([
+    approved("a", "linux", "one\ntwo\n"),
+    approved("a", "mac", "one\ntwo\n"),
+    approved("a", "windows", "three\n"),
+    Snapshot { id: SnapshotId { test: "b", name: "page" }, platform: "mac", text: "four" },
+  ])
+
+  saved = ledger.to_json()
+  lines = saved.lines()
+  for from in 0..lines.size {
+    for to in from..lines.size {
+      for put in Set.of(lines + [""]) {
+        expect_only_saved_texts(lines[..from].join("") + put + lines[to..].join(""), [ledger])
+      }
+    }
+  }
 }
 
 test "a file that's cut short is never read as a smaller ledger" {
