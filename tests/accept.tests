@@ -104,3 +104,10 @@ test "a snapshot that's left out of a group stays as it was" {
 
   expect ledger.accept(group.without(group.changes.keys())) == ledger
 }
+
+test "accepting stores an output even if its test didn't finish" {
+  ledger = Ledger.of([approved("a", "linux", "one\ndone\n"), approved("b", "linux", "two\ndone\n")])
+  outputs = [output("a", "one\n"), output("b", "two\n")]
+  expect ledger.accept(only_group(ledger, Run { platform: "linux", outputs, finished: ["a"] }))
+    == Ledger.of([approved("a", "linux", "one\n"), approved("b", "linux", "two\n")])
+}

@@ -31,6 +31,10 @@ pub fn only_group(ledger: Ledger, run: Run) -> Group {
   group
 }
 
+pub fn report_of_new(text: Str) -> Text {
+  only_group(Ledger.new(), run_on("linux", [output("a", text)])).report()
+}
+
 pub fn replacement(removed: Str, added: Str) -> Replacement { Replacement { removed, added } }
 
 // Lists the replacements that a review with no rewrites finds between two texts.
