@@ -142,6 +142,12 @@ test "a mark on some of several equal lines is the only replacement" {
   expect patterns(review) == [:changed([replacement("", ",")])]
 }
 
+test "a mark is found before any line ending, but a comma inside a number isn't one" {
+  review = review_of([("a", "x\r\ny\nz", "x;\r\ny;\nz;"), ("b", "1,000\n", "1000\n")])
+  expect patterns(review)
+    == [:changed([replacement("", ";")]), :changed([replacement("1,000", "1000")])]
+}
+
 test "a mark may be all that a last line has" {
   review = review_of([("a", flat, flat_with_commas + ","), ("b", nested, nested_with_commas + ",")])
   expect patterns(review) == [:changed([replacement("", ",")])]

@@ -134,3 +134,15 @@ test "an addition or a removal that was reviewed before a rename doesn't reach t
   addition = only_group(login(), run_on("wasm", [output("login", "new")]))
   expect renamed.accept(addition).ids() == [id("login")] + renamed.ids()
 }
+
+test "a removal that was reviewed under the new name takes an equal text that has moved in" {
+  ledger = Ledger.of([
+    named("cart", "tax", "linux", "1\n"),
+    named("cart_tax", "tax", "linux", "1\n"),
+    named("cart_tax", "tax", "mac", "1\n"),
+  ])
+
+  removal = only_group(ledger, Run { platform: "linux", outputs: [], finished: ["cart"] })
+  expect ledger.rename_test("cart_tax", "cart").accept(removal)
+    == Ledger.of([named("cart", "tax", "mac", "1\n")])
+}

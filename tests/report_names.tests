@@ -1,6 +1,6 @@
 // How a report names snapshots, so that none passes for another.
 import approvals { Ledger, Output, Run, SnapshotId }
-import ./helpers { euro, id, only_group, output, review_of, run_on }
+import ./helpers { approved, euro, id, only_group, output, review_of, run_on }
 import ./report_reader { Piece, read_listed }
 
 // The report of new snapshots that all have one text, and whose tests all finish or all don't.
@@ -46,6 +46,17 @@ test "a name that could be mistaken is quoted, wherever it's shown" {
 test "an ordinary name isn't quoted" {
   name = each("ui/login", "GET /a/", "/", `ui\login`, `says "hi"`, "a, b (2)", "café", "а", "春")
   expect report_of_ids([id(name, name)]).ends_with("\n  {name} / {name}")
+}
+
+test "a platform's name is escaped like a test's, but isn't quoted" {
+  ledger = Ledger.of([approved("a\tb", "my\tbox", "x \n")])
+  run = Run { platform: "linux", outputs: [output("a\tb", "x \n")], finished: [] }
+  expect only_group(ledger, run).report() == """
+    1 new, the same as on my\\tbox
+    Warning: 1 from tests that didn't finish
+    Snapshots:
+      "a\\tb" (test didn't finish)
+    """
 }
 
 test "each line of a report's list reads back as its own snapshot, so no two are the same" {

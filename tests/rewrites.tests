@@ -94,6 +94,15 @@ test "a rewrite tells a comma inside a line from the trailing ones" {
   expect review.groups[1].is_rewritten and review.groups[1].pattern == changed_by("", ",")
 }
 
+test "replacements that are one space apart split a group, unless a rewrite explains them" {
+  tests: List<(Str, Str, Str)> = [("a", "foo foo\n", "bar bar\n"), ("b", "foo x\n", "bar x\n")]
+  expect review_of(tests).groups.map(group => group.pattern)
+    == [changed_by("foo foo", "bar bar"), changed_by("foo", "bar")]
+
+  review = review_of(tests, [rewrite_named("bar", "foo", "bar")])
+  expect tests_by_group(review) == [["a", "b"]] and review.groups[0].is_explained()
+}
+
 test "an explained group is accepted for other platforms, or is stale, like any other" {
   snapshots = [
     approved("a", "linux", "1200\n"),

@@ -55,6 +55,13 @@ test "the file has each variant once, line by line" {
   expect Ledger.from_json(file) == ledger
 }
 
+test "an empty ledger's file is read after a byte-order mark, but not with version 0" {
+  empty = Ledger.new().to_json()
+  expect empty == "\{\n  \"version\": 2,\n  \"snapshots\": []\n}\n"
+  expect Ledger.from_json("\u{feff}" + empty) == Ledger.new()
+  expect Ledger.from_json(empty.replace("2", "0")) fails json.Error { path: "version", .. }
+}
+
 test "a checkout that changes the file's line endings changes no snapshot" {
   expect Ledger.from_json(file.replace("\n", "\r\n")) == Ledger.from_json(file)
 }
@@ -108,6 +115,14 @@ test "a file that mixes the two versions is checked" {
   expect Ledger.from_json(mixed) fails UnsavedText { platform: "linux", .. }
 }
 
+test "a text for no platform is dropped, and one with no lines is empty" {
+  ledger = Ledger.from_json(
+    `{"version":1,"snapshots":[{"test":"b","name":"","variants":[{"platforms":[],"lines":["x"]}]},`
+      + `{"test":"a","name":"","variants":[{"platforms":["linux"],"lines":[]}]}]}`
+  )
+  expect ledger == Ledger.of([approved("a", "linux", "")])
+}
+
 test "a file of version 1 is read, and once it's saved again a changed platform is refused" {
   ledger = Ledger.from_json(
     `{"version":1,"snapshots":[{"test":"path","name":"","variants":[`
@@ -142,6 +157,21 @@ test "a refusal names the snapshot and platform that weren't saved with their te
 
   expect Ledger.from_json(edited) fails UnsavedText(refusal)
     and refusal == UnsavedText { id: SnapshotId { test, name }, platform }
+}
+
+// Returns a file that lists the first one's snapshots, and then the second's.
+fn spliced(first: Str, second: Str) -> Text {
+  first.cut_last(']').0 + "," + (second.cut('[').1 else panic("expected a list"))
+}
+
+test "snapshots and platforms may be reordered, while the checksums stay put" {
+  a: List<Snapshot> = [approved("a", "linux", "x\n"), approved("a", "mac", "x\n")]
+  b: List<Snapshot> = [approved("b", "linux", "y\n")]
+  swapped = Ledger.of(a).to_json().replace(`"mac"`, `"linux"`).replace(`"linux",`, `"mac",`)
+
+  ledger = Ledger.from_json(spliced(Ledger.of(b).to_json(), swapped))
+  expect ledger == Ledger.of(a + b)
+  expect ledger.to_json() == Ledger.of(a + b).to_json()
 }
 
 test "no run of lines that's cut from a file, or replaced by another line, gives an unsaved text" {
@@ -188,8 +218,7 @@ test "a bad merge that gives a platform two texts is refused" {
 
 test "two texts for one platform are refused, even if each was saved for it" {
   other = Ledger.of([approved("path", "mac", "a:b\n")]).to_json()
-  both = file.cut_last(']').0 + "," + (other.cut('[').1 else panic("expected a list"))
-  expect Ledger.from_json(both) fails ConflictingSnapshots { platform: "mac", .. }
+  expect Ledger.from_json(spliced(file, other)) fails ConflictingSnapshots { platform: "mac", .. }
 }
 
 test "a file is refused if reading it would drop or alter a text" {
