@@ -3,7 +3,7 @@
 
 import diff
 import unicode
-import ./groups { Group }
+import ./groups { Group, Member }
 import ./comparison { Replacement }
 import ./ledger { SnapshotId }
 import ./review { Review, Status }
@@ -35,14 +35,15 @@ internal fn describe(group: Group) -> Text {
     :obsolete => ["{count} obsolete"]
   }
 
-  if not group.unfinished.is_empty() {
-    lines.push("Warning: {group.unfinished.size} from tests that didn't finish")
+  unfinished = group.members.count(member => not member.has_finished)
+  if unfinished > 0 {
+    lines.push("Warning: {unfinished} from tests that didn't finish")
   }
 
   lines.push("Snapshots:")
-  for id, _ in group.changes {
-    name = name_of(id)
-    lines.push(if group.unfinished.has(id) { "  {name} {unfinished_note}" } else { "  {name}" })
+  for at, member in group.members {
+    name = name_of(group.changes.key_at(at))
+    lines.push(if member.has_finished { "  {name}" } else { "  {name} {unfinished_note}" })
   }
 
   lines.join("\n")
@@ -102,23 +103,28 @@ data Effect { place: Int, name: Text, count: Int, first: SnapshotId, before: Tex
 // Lists the rewrites that altered any snapshot that's still in the group, in their own order.
 fn effects_on(group: Group) -> List<Effect> {
   var effects = Map<Int, Effect>()
-  for id, basis in group.bases {
-    for alteration in basis.alterations {
+  for at, member in group.members {
+    :rewritten(rewritten) = member.basis else continue
+    for alteration in rewritten.alterations {
       place = alteration.place
       if effects.has(place) { continue }
 
       effects[place] = Effect {
         place,
         name: alteration.name,
-        count: group.bases.count((_, other) => other.alterations.any(made => made.place == place)),
-        first: id,
+        count: group.members.count(other => is_altered_by(other, place)),
+        first: group.changes.key_at(at),
         before: alteration.before,
-        after: basis.text_after(alteration),
+        after: rewritten.text_after(alteration),
       }
     }
   }
 
   effects.values().sorted_by(effect => effect.place)
+}
+
+fn is_altered_by(member: Member, place: Int) -> Bool {
+  member.basis is :rewritten(rewritten) and rewritten.alterations.any(made => made.place == place)
 }
 
 fn listed(made: [Replacement]) -> List<Text> {
@@ -132,7 +138,7 @@ fn example(group: Group) -> List<Text> {
 
   id = group.changes.key_at(0)
   change = group.changes.value_at(0)
-  compared = group.bases.get(id)?.text else change.before else ""
+  compared = group.members[0].basis.compared_text(change)
   diff_lines(name_of(id), compared, change.after else "", is_new: group.pattern is :new(_))
 }
 

@@ -78,23 +78,19 @@ pub fn Review.of(ledger: Ledger, run: Run, rewrites: Rewrites = Rewrites.new()) 
 
   // No difference hides in a group.
   claim if succeeds {
-    every group in result.groups {
-      every id, change in group.changes {
-        groups.is_true_of(group.kind(), ledger, rewrites, id, change)
-      }
-    }
+    every group in result.groups { group.hides_nothing(ledger, rewrites) }
   }
 
   // A group's report is given just those of its snapshots whose tests didn't finish.
   claim if succeeds {
     every group in result.groups {
       every id: SnapshotId {
-        group.unfinished.has(id) == (group.changes.has(id) and not run.finished.has(id.test))
+        group.is_unfinished(id) == (group.changes.has(id) and not run.finished.has(id.test))
       }
     }
   }
 
-  // No snapshot is in two groups, and changes of the same kind are never split up.
+  // No snapshot is in two groups, and changes that are alike are never split up.
   claim if succeeds { groups.are_apart(result.groups) }
   claim if succeeds { groups.is_largest_first(result.groups) }
 

@@ -31,22 +31,21 @@ pub fn Rewrites.of(rewrites: [Rewrite]) -> Rewrites fails DuplicateRewrite {
   Rewrites { in_order: rewrites }
 }
 
-// The text that an output is compared with, where that isn't its approved text, and the rewrites
-// that led to it.
-internal data Basis { text: Text, alterations: List<Alteration> = [] }
+// What the rewrites made of a text, and the steps that led there.
+internal data Rewritten { text: Text, alterations: List<Alteration> }
 
 // A rewrite that altered a text, its place among the rewrites, and the text that it was given.
 internal data Alteration { place: Int, name: Text, before: Text }
 
 // Returns the text as one of the alterations left it.
-internal fn Basis.text_after(self, alteration: Alteration) -> Str {
+internal fn Rewritten.text_after(self, alteration: Alteration) -> Str {
   @alterations.first_where(next => next.place > alteration.place)?.before else @text
 }
 
 // Returns none if the text isn't rewritten, which is also so if one rewrite undoes another.
-internal fn Rewrites.rewrite(self, original: Str) -> Basis? {
+internal fn Rewrites.rewrite(self, original: Str) -> Rewritten? {
   claim (result is not none) == (applied(@in_order, original) != original)
-  claim if result is some(basis) { basis.text == applied(@in_order, original) }
+  claim if result is some(rewritten) { rewritten.text == applied(@in_order, original) }
 
   if @in_order.is_empty() { return none }
 
@@ -63,7 +62,7 @@ internal fn Rewrites.rewrite(self, original: Str) -> Basis? {
     text = altered
   }
 
-  if text == original { none } else { Basis { text, alterations } }
+  if text == original { none } else { Rewritten { text, alterations } }
 }
 
 // What some rewrites make of a text. The limit is that on any text in a running program.
