@@ -58,6 +58,16 @@ pub type Comparison { found: Set<Replacement>, pieces: ProofOnly<List<Replacemen
 pub spec fn Comparison.before(self) -> [u8] { @pieces.flat_map(piece => piece.removed.bytes) }
 pub spec fn Comparison.after(self) -> [u8] { @pieces.flat_map(piece => piece.added.bytes) }
 
+// Whether just these two texts have been compared since `earlier`.
+internal spec fn has_gained(
+  found: Comparison,
+  earlier: Comparison,
+  before: [u8],
+  after: [u8],
+) -> Bool {
+  found.before() == earlier.before() + before and found.after() == earlier.after() + after
+}
+
 pub fn Comparison.new() -> Comparison {
   claim result.before() == "" and result.after() == ""
 

@@ -1,10 +1,12 @@
 // Says how a text changed, in a form that's equal for texts that changed in the same way.
 
 import diff
-import unicode
 import ./comparison {
-  Comparison, Replacement, accounts_for, equal_needs_nothing_listed, nothing_listed_means_equal,
+  Comparison, Replacement, accounts_for, equal_needs_nothing_listed, has_gained,
+  nothing_listed_means_equal,
 }
+import ./lines { count_endings, joined, keeps_indentation_and_words, line_at, lines_with_endings }
+import ./marks
 
 // Lists the different replacements that turn `before` into `after`, in order. It leaves out where
 // and how often each is made, since those vary among the texts that one formatting change touches.
@@ -23,12 +25,7 @@ pub fn between(before: Str, after: Str) -> List<Replacement> {
   if can_pair_by_position(old_lines, new_lines) {
     compare_by_position(edit found, old_lines, new_lines)
   } else {
-    (head, tail) = count_equal_ends(old_lines, new_lines)
-    compare_by_position(edit found, old_lines[..head], new_lines[..head])
-    old_end = old_lines.size - tail
-    new_end = new_lines.size - tail
-    line_up_and_compare(edit found, old_lines[head..old_end], new_lines[head..new_end])
-    compare_by_position(edit found, old_lines[old_end..], new_lines[new_end..])
+    compare_by_line_diff(edit found, old_lines, new_lines)
   }
 
   made = found.finish()
@@ -42,83 +39,16 @@ fn can_pair_by_position(before: [Str], after: [Str]) -> Bool {
   // A last line that's only a mark, with no ending, comes from an empty line or becomes one.
   if before.size != after.size and count_endings(before) != count_endings(after) { return false }
 
+  // On a blank line, a mark that starts with a space looks like a change of indentation.
+  all_keep_indentation_and_words(before, after) or marks.differ_by_one_mark(before, after)
+}
+
+fn all_keep_indentation_and_words(before: [Str], after: [Str]) -> Bool {
   for at in 0..max(before.size, after.size) {
-    if not keeps_indentation_and_words(line_at(before, at), line_at(after, at)) {
-      // On a blank line, a mark that starts with a space looks like a change of indentation.
-      return only_gains_one_mark(before, after) or only_gains_one_mark(after, before)
-    }
+    if not keeps_indentation_and_words(line_at(before, at), line_at(after, at)) { return false }
   }
 
   true
-}
-
-// Whether the lines that differ all have the same punctuation added at their ends.
-fn only_gains_one_mark(before: [Str], after: [Str]) -> Bool {
-  var mark = ""[..]
-  for at in 0..max(before.size, after.size) {
-    gained = added_at_end(line_at(before, at), line_at(after, at)) else return false
-    if mark.is_empty() { mark = gained }
-    if not gained.is_empty() and gained != mark { return false }
-  }
-
-  next_word(edit mark).is_empty()
-}
-
-// Returns what a line has gained just before its ending, or none if it changed in some other way.
-fn added_at_end(before: Str, after: Str) -> Str? {
-  (content, ending) = cut_ending(before, after)
-  (try after.strip_prefix(content)).strip_suffix(ending)
-}
-
-// A carriage return is part of the ending only if the marked line has it there too. Otherwise the
-// mark may come between it and the line feed.
-fn cut_ending(line: Str, marked: Str) -> (Str, Str) {
-  is_crlf = line.ends_with("\r\n") and marked.ends_with("\r\n")
-  content = line.trim_suffix(if is_crlf { "\r\n" } else { "\n" })
-  (content, line[content.size..])
-}
-
-fn line_at(lines: [Str], at: Int) -> Str { lines.get(at) else "" }
-
-fn count_endings(lines: [Str]) -> Int { lines.count(line => line.ends_with("\n")) }
-
-fn keeps_indentation_and_words(before: Str, after: Str) -> Bool {
-  before == after or (indentation(before) == indentation(after) and keeps_words(before, after))
-}
-
-fn keeps_words(before: Str, after: Str) -> Bool {
-  var old_rest = before, new_rest = after
-  loop {
-    decreases old_rest.size
-
-    old_word = next_word(edit old_rest)
-    if old_word != next_word(edit new_rest) { return false }
-    if old_word.is_empty() { return true }
-  }
-}
-
-fn indentation(line: Str) -> Str {
-  unicode.split_prefix_where(line, char => char.is_space() and char is not '\r' | '\n').0
-}
-
-// Moves past the next word, and returns it, or "" if there's none. A word is a run of letters,
-// digits and underscores, with their accents.
-fn next_word(edit rest: Str) -> Str {
-  claim rest.size + result.size <= old rest.size
-
-  (_, from_word) = unicode.split_prefix_where(rest, char => not starts_word(char))
-  (word, after_word) =
-    unicode.split_prefix_where(from_word, char => starts_word(char) or is_accent(char))
-  rest = after_word
-  word
-}
-
-fn starts_word(char: Char) -> Bool {
-  unicode.is_letter(char) or unicode.is_digit(char) or char == '_'
-}
-
-fn is_accent(char: Char) -> Bool {
-  unicode.category(char) is :nonspacing_mark | :spacing_mark | :enclosing_mark
 }
 
 fn compare_by_position(edit found: Comparison, before: [Str], after: [Str]) {
@@ -134,6 +64,17 @@ fn compare_by_position(edit found: Comparison, before: [Str], after: [Str]) {
 
     compare_words(edit found, line_at(before, at), line_at(after, at))
   }
+}
+
+fn compare_by_line_diff(edit found: Comparison, before: [Str], after: [Str]) {
+  claim has_gained(found, old found, joined(before), joined(after))
+
+  (head, tail) = count_equal_ends(before, after)
+  compare_by_position(edit found, before[..head], after[..head])
+  old_end = before.size - tail
+  new_end = after.size - tail
+  line_up_and_compare(edit found, before[head..old_end], after[head..new_end])
+  compare_by_position(edit found, before[old_end..], after[new_end..])
 }
 
 // Works out which lines were kept, and compares the blocks between them.
@@ -196,7 +137,7 @@ fn compare_words(edit found: Comparison, before: Str, after: Str) {
   claim has_gained(found, old found, before, after)
 
   if before == after { return found.keep(before) }
-  if compare_as_mark(edit found, before, after) { return }
+  if marks.compare_as_mark(edit found, before, after) { return }
 
   var old_rest = before, new_rest = after, removed = "", added = ""
   for segment in diff.words(before, after) {
@@ -215,7 +156,7 @@ fn compare_words(edit found: Comparison, before: Str, after: Str) {
       :removed => removed.add(segment.text)
       :added => added.add(segment.text)
       :same | :collapsed => {
-        replace_run(edit found, removed, added)
+        marks.replace_run(edit found, removed, added)
         found.keep(segment.text)
         removed.clear()
         added.clear()
@@ -224,67 +165,11 @@ fn compare_words(edit found: Comparison, before: Str, after: Str) {
   }
 
   if not (old_rest.is_empty() and new_rest.is_empty()) { bad_word_diff() }
-  replace_run(edit found, removed, added)
+  marks.replace_run(edit found, removed, added)
 }
-
-// A mark inside a line has to give the same replacement as it does at the end of one.
-fn replace_run(edit found: Comparison, removed: Str, added: Str) {
-  claim has_gained(found, old found, removed, added)
-
-  if not compare_as_mark(edit found, removed, added) { found.replace(removed, added) }
-}
-
-// If one text is the other with punctuation added at its end, records just that, and returns true.
-// The word diff would include the word or symbol before it, wherever Unicode joins the two.
-fn compare_as_mark(edit found: Comparison, before: Str, after: Str) -> Bool {
-  claim if result {
-    has_gained(found, old found, before, after)
-  } else {
-    has_gained(found, old found, "", "")
-  }
-
-  (unmarked, marked) = if before.size < after.size { (before, after) } else { (after, before) }
-  removed = added_at_end(unmarked, before) else return false
-  added = added_at_end(unmarked, after) else return false
-  if has_ending(removed) or has_ending(added) or not keeps_words(before, after) { return false }
-
-  (content, ending) = cut_ending(unmarked, marked)
-  found.keep(content)
-  found.replace(removed, added)
-  found.keep(ending)
-  true
-}
-
-fn has_ending(text: Str) -> Bool { text.has('\r') or text.has('\n') }
 
 fn bad_word_diff() -> never {
   panic("the segments from diff.words don't make up the texts")
-}
-
-fn lines_with_endings(text: Str) -> List<Str> {
-  claim joined(result) == text
-
-  var lines = List<Str>(), start = 0
-  for at, byte in text.bytes {
-    invariant 0 <= start <= at and joined(lines) == text.bytes[..start]
-
-    if byte == '\n' {
-      lines.push(text[start..at + 1])
-      start = at + 1
-    }
-  }
-
-  if start < text.size { lines.push(text[start..]) }
-  lines
-}
-
-// The claims above are written in these terms.
-
-spec fn joined(lines: [Str]) -> [u8] { lines.flat_map(line => line.bytes) }
-
-// Whether just these two texts have been compared since `earlier`.
-spec fn has_gained(found: Comparison, earlier: Comparison, before: [u8], after: [u8]) -> Bool {
-  found.before() == earlier.before() + before and found.after() == earlier.after() + after
 }
 
 proof fn join_is_joined(lines: [Str]) { claim lines.join("") == joined(lines) }
