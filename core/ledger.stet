@@ -118,7 +118,7 @@ pub UnsavedText is Shown {
 // Reads what `to_json` wrote, or a merge of such files that leaves each text where it was saved.
 pub fn Ledger.from_json(source: [u8]) -> Ledger
     fails json.Error | ConflictingSnapshots | UnsavedText {
-  claim if succeeds { saved.is_read_right(source, result) }
+  claim if succeeds { saved.is_file_of(source, result) }
 
   saved.decode(source)
 }

@@ -8,8 +8,10 @@ import json { Json }
 import xxh
 import ./ledger { ConflictingSnapshots, Ledger, Snapshot, SnapshotId, UnsavedText }
 
-// Version 1 has no checksums, and is only read.
 type Version = Int where 1 <= it <= 2, "must be 1 or 2"
+
+// The version before this one has no checksums, and is only read.
+const version_with_checksums: Version = 2
 
 data SavedLedger { version: Version, snapshots: List<SavedSnapshot> }
 data SavedSnapshot { test: Text, name: Text, variants: List<SavedVariant> }
@@ -19,9 +21,18 @@ data SavedVariant { platforms: List<Text>, checksums: List<Text> = [], lines: Li
 
 SavedLedger is Json { is_saved = true }
 
+// Each part's hash is the seed of the next. Saved files depend on exactly how this is worked out.
+fn checksum(id: SnapshotId, platform: Str, text: Str) -> Text {
+  xxh.xxh64(text, xxh.xxh64(platform, xxh.xxh64(id.name, xxh.xxh64(id.test)))).hex(16)
+}
+
 internal fn encode(ledger: Ledger) -> Text {
   claim any file: SavedLedger {
-    json.means_strictly(result, file) and describes(file, ledger) and vouches_for(file, ledger)
+    json.means_strictly(result, file)
+      and file.has_just_texts_of(ledger)
+      and file.promises_checksums()
+      and file.has_all_checksums_of(ledger)
+      and file.has_no_checksums_beyond(ledger)
   }
 
   file = laid_out(ledger)
@@ -32,56 +43,10 @@ internal fn encode(ledger: Ledger) -> Text {
   text
 }
 
-// Unknown fields are refused, since the next save would drop them.
-internal fn decode(source: [u8]) -> Ledger fails json.Error | ConflictingSnapshots | UnsavedText {
-  ledger_in(json.decode_strict<SavedLedger>(source))
-}
-
-fn ledger_in(file: SavedLedger) -> Ledger fails ConflictingSnapshots | UnsavedText {
-  claim if succeeds { describes(file, result) }
-  claim if succeeds { file.version == 1 or has_every_checksum(file, result) }
-  claim if fails UnsavedText { id, platform } {
-    any text: Text {
-      lists(file.snapshots, id, platform, text)
-        and not has_checksum(file, checksum(id, platform, text))
-    }
-  }
-
-  claim if fails ConflictingSnapshots { id, platform } {
-    any a: Text, b: Text {
-      a != b and lists(file.snapshots, id, platform, a) and lists(file.snapshots, id, platform, b)
-    }
-  }
-
-  snapshots = snapshots_in(file)
-  checksums = checksums_in(file)
-
-  // A merge or an edit that only brings back the old version's number doesn't turn the check off.
-  if file.version > 1 or not checksums.is_empty() {
-    for snapshot in snapshots {
-      if not checksums.has(checksum(snapshot.id, snapshot.platform, snapshot.text)) {
-        fail UnsavedText { id: snapshot.id, platform: snapshot.platform }
-      }
-    }
-  }
-
-  Ledger.of(snapshots)
-}
-
-// Each part's hash is the seed of the next. Saved files depend on exactly how this is worked out.
-fn checksum(id: SnapshotId, platform: Str, text: Str) -> Text {
-  xxh.xxh64(text, xxh.xxh64(platform, xxh.xxh64(id.name, xxh.xxh64(id.test)))).hex(16)
-}
-
-fn checksums_in(file: SavedLedger) -> Set<Text> {
-  claim every sum: Text { result.has(sum) == has_checksum(file, sum) }
-
-  Set.of(file.snapshots.flat_map(saved => saved.variants.flat_map(variant => variant.checksums)))
-}
-
 fn laid_out(ledger: Ledger) -> SavedLedger {
-  claim describes(result, ledger)
-  claim vouches_for(result, ledger)
+  claim result.has_just_texts_of(ledger)
+  claim result.promises_checksums()
+  claim result.has_all_checksums_of(ledger) and result.has_no_checksums_beyond(ledger)
 
   snapshots = ledger.ids().map(id => {
     variants = ledger.variants(id).map(variant => SavedVariant {
@@ -93,10 +58,10 @@ fn laid_out(ledger: Ledger) -> SavedLedger {
     SavedSnapshot { test: id.test, name: id.name, variants }
   })
 
-  file = SavedLedger { version: 2, snapshots }
+  file = SavedLedger { version: version_with_checksums, snapshots }
 
   // Each of the ledger's texts is in a variant that lists its platform.
-  prove describes(file, ledger)
+  prove file.has_just_texts_of(ledger)
 
   // Each platform that's listed has its checksum beside it.
   prove every saved in file.snapshots {
@@ -125,10 +90,55 @@ fn lines_of(text: Str) -> List<Text> {
   lines
 }
 
-fn snapshots_in(file: SavedLedger) -> List<Snapshot> {
-  claim every snapshot in result {
-    lists(file.snapshots, snapshot.id, snapshot.platform, snapshot.text)
+// Unknown fields are refused, since the next save would drop them.
+internal fn decode(source: [u8]) -> Ledger fails json.Error | ConflictingSnapshots | UnsavedText {
+  ledger_in(json.decode_strict<SavedLedger>(source))
+}
+
+fn ledger_in(file: SavedLedger) -> Ledger fails ConflictingSnapshots | UnsavedText {
+  claim if succeeds { file.has_just_texts_of(result) }
+  claim if succeeds and file.promises_checksums() { file.has_all_checksums_of(result) }
+  claim if fails UnsavedText { id, platform } {
+    any text: Text {
+      file.has_text(id, platform, text) and not file.has_checksum(checksum(id, platform, text))
+    }
   }
+
+  claim if fails ConflictingSnapshots { id, platform } {
+    any a: Text, b: Text {
+      a != b and file.has_text(id, platform, a) and file.has_text(id, platform, b)
+    }
+  }
+
+  snapshots = snapshots_in(file)
+  checksums = checksums_in(file)
+  if is_checked(file.version, checksums) {
+    for snapshot in snapshots {
+      if not checksums.has(checksum(snapshot.id, snapshot.platform, snapshot.text)) {
+        fail UnsavedText { id: snapshot.id, platform: snapshot.platform }
+      }
+    }
+  }
+
+  Ledger.of(snapshots)
+}
+
+// A merge or an edit that only brings back the old version's number doesn't turn the check off.
+fn is_checked(version: Version, checksums: Set<Text>) -> Bool {
+  version >= version_with_checksums or not checksums.is_empty()
+}
+
+// A checksum covers its snapshot's and platform's names, so it counts wherever it is in the file,
+// and reordering the platforms does no harm. It's only written beside them so that changes to
+// different snapshots touch different parts of the file.
+fn checksums_in(file: SavedLedger) -> Set<Text> {
+  claim every sum: Text { result.has(sum) == file.has_checksum(sum) }
+
+  Set.of(file.snapshots.flat_map(saved => saved.variants.flat_map(variant => variant.checksums)))
+}
+
+fn snapshots_in(file: SavedLedger) -> List<Snapshot> {
+  claim every snapshot in result { file.has_text(snapshot.id, snapshot.platform, snapshot.text) }
 
   claim every saved in file.snapshots {
     every variant in saved.variants {
@@ -155,18 +165,27 @@ fn snapshots_in(file: SavedLedger) -> List<Snapshot> {
   snapshots
 }
 
-// Whether the file gives this text for a snapshot and a platform.
-spec fn lists(snapshots: [SavedSnapshot], id: SnapshotId, platform: Str, text: Str) -> Bool {
-  any saved in snapshots {
+// The claims above are written in these terms.
+
+// Whether the source is a file with just the ledger's texts, and any checksums that it promises.
+internal spec fn is_file_of(source: [u8], ledger: Ledger) -> Bool {
+  any file: SavedLedger {
+    json.means_strictly(json.unmarked(source), file)
+      and file.has_just_texts_of(ledger)
+      and (not file.promises_checksums() or file.has_all_checksums_of(ledger))
+  }
+}
+
+spec fn SavedLedger.has_text(self, id: SnapshotId, platform: Str, text: Str) -> Bool {
+  any saved in @snapshots {
     saved.test == id.test and saved.name == id.name and any variant in saved.variants {
       variant.platforms.has(platform) and variant.lines.join("\n") == text
     }
   }
 }
 
-// Whether the file has all of the ledger's texts, and no others.
-spec fn describes(file: SavedLedger, ledger: Ledger) -> Bool {
-  (every saved in file.snapshots {
+spec fn SavedLedger.has_just_texts_of(self, ledger: Ledger) -> Bool {
+  (every saved in @snapshots {
     every variant in saved.variants {
       every platform in variant.platforms {
         ledger.expected(SnapshotId { test: saved.test, name: saved.name }, platform) is some(text)
@@ -175,37 +194,28 @@ spec fn describes(file: SavedLedger, ledger: Ledger) -> Bool {
     }
   })
     and every id: SnapshotId, platform: Text {
-      if ledger.expected(id, platform) is some(text) { lists(file.snapshots, id, platform, text) }
+      if ledger.expected(id, platform) is some(text) { @has_text(id, platform, text) }
     }
 }
 
-spec fn has_checksum(file: SavedLedger, sum: Str) -> Bool {
-  any saved in file.snapshots {
+// This doesn't use the code's constant, so that a slip there can't change the claims too.
+spec fn SavedLedger.promises_checksums(self) -> Bool { @version >= 2 }
+
+spec fn SavedLedger.has_checksum(self, sum: Str) -> Bool {
+  any saved in @snapshots {
     any variant in saved.variants { variant.checksums.has(sum) }
   }
 }
 
-spec fn has_every_checksum(file: SavedLedger, ledger: Ledger) -> Bool {
+spec fn SavedLedger.has_all_checksums_of(self, ledger: Ledger) -> Bool {
   every id: SnapshotId, platform: Text {
-    if ledger.expected(id, platform) is some(text) {
-      has_checksum(file, checksum(id, platform, text))
-    }
+    if ledger.expected(id, platform) is some(text) { @has_checksum(checksum(id, platform, text)) }
   }
 }
 
-// Whether a ledger has just a file's texts, each with its checksum unless the file is of version 1.
-internal spec fn is_read_right(source: [u8], ledger: Ledger) -> Bool {
-  any file: SavedLedger {
-    json.means_strictly(json.unmarked(source), file)
-      and describes(file, ledger)
-      and (file.version == 1 or has_every_checksum(file, ledger))
-  }
-}
-
-// Whether the file is one that's checked, and has the checksums of just the ledger's texts.
-spec fn vouches_for(file: SavedLedger, ledger: Ledger) -> Bool {
-  file.version > 1 and has_every_checksum(file, ledger) and every sum: Text {
-    if has_checksum(file, sum) {
+spec fn SavedLedger.has_no_checksums_beyond(self, ledger: Ledger) -> Bool {
+  every sum: Text {
+    if @has_checksum(sum) {
       any id: SnapshotId, platform: Text {
         ledger.expected(id, platform) is some(text) and sum == checksum(id, platform, text)
       }
