@@ -125,7 +125,7 @@ spec fn compared(group: Group, rewrites: Rewrites, text: Str) -> Str {
 }
 
 // A reviewer who trusts the rewrites accepts an explained group unread.
-pub fn pick_group(
+pub fn explained_means_rewrites_give_output(
   ledger: Ledger,
   run: Run,
   rewrites: Rewrites,
@@ -168,8 +168,8 @@ pub fn pick_group(
   whole.without(left_out)
 }
 
-// Rewrites never change a snapshot's mark.
-pub fn with_and_without(ledger: Ledger, run: Run, rewrites: Rewrites) -> (Review, Review) {
+// The same run is reviewed with and without rewrites.
+pub fn rewrites_change_no_status(ledger: Ledger, run: Run, rewrites: Rewrites) -> (Review, Review) {
   claim if succeeds {
     every id: SnapshotId { result.0.statuses.get(id) == result.1.statuses.get(id) }
   }
@@ -180,12 +180,6 @@ pub fn with_and_without(ledger: Ledger, run: Run, rewrites: Rewrites) -> (Review
 // A saved ledger is never refused, and reads back with every text exactly as it was.
 pub fn save_and_read(ledger: Ledger) -> Ledger {
   claim succeeds
-  claim if succeeds {
-    every id: SnapshotId, platform: Text {
-      result.expected(id, platform) == ledger.expected(id, platform)
-    }
-  }
-
   claim if succeeds { result == ledger }
 
   read_back = Ledger.from_json(ledger.to_json())

@@ -39,7 +39,7 @@ pub type Review {
   pub readonly missed: List<SnapshotId>,
 }
 
-// Rewrites affect how changes are grouped, and never a mark or what accepting stores.
+// Rewrites affect how changes are grouped, and never a status or what accepting stores.
 pub fn Review.of(ledger: Ledger, run: Run, rewrites: Rewrites = Rewrites.new()) -> Review
     fails ConflictingOutputs {
   claim fails == has_conflict(run.outputs)
