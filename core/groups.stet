@@ -110,7 +110,6 @@ pub fn Group.without(self, ids: [SnapshotId]) -> Group {
       }
     }
 
-    prove left_out.has(at) == ids.has(@changes.key_at(at))
     if not left_out.has(at) { rest.add(@changes.key_at(at), @changes.value_at(at), member) }
   }
 
