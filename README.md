@@ -229,10 +229,10 @@ platform `from`'s, after the rewrites if the group is rewritten. In a new group,
 group's text, and no platform had a text for the snapshot.
 
 **Rewrites.** A changed snapshot is explained exactly when the rewrites turn its approved text into
-its output, and a ported one only if they do so to platform `from`'s text. Its group is rewritten
-exactly when that text is, unless it already equals the output. `missed` holds just the matching
-snapshots whose texts are rewritten. `Rewrites.of` keeps their order, refuses them exactly when two
-have one name, and gives such a name.
+its output, and a ported one only if they do so to platform `from`'s text. The snapshot's group is
+rewritten exactly when that text is, unless the text already equals the output. `missed` holds just
+the matching snapshots whose texts are rewritten. `Rewrites.of` keeps the rewrites in order, refuses
+them exactly when two have one name, and gives such a name.
 
 **Accepting.** The group's snapshots get the reviewed texts, and the platforms in `also_for` follow as
 described above. No other snapshot or platform changes. Every text that changes does so as the
